@@ -1,0 +1,69 @@
+// A tune in 4/4, on a grid whose steps are eighth notes.
+
+pub const steps_per_half_bar = 4
+pub const steps_per_bar = 8
+pub const max_bars = 16
+pub const max_steps = max_bars * steps_per_bar
+
+// The piano roll runs from the G below middle C to the A two octaves and a tone above it.
+pub const lowest_pitch = 55
+pub const highest_pitch = 81
+
+pub type Pitch = Int where lowest_pitch <= it <= highest_pitch
+pub type Step = Int where 0 <= it < max_steps
+pub type Length = Int where 1 <= it <= max_steps
+
+pub data Note { start: Step, length: Length, pitch: Pitch } where start + length <= max_steps
+
+// The first step after the note.
+pub fn Note.end(self) -> Int { @start + @length }
+
+pub fn Note.covers(self, step: Int) -> Bool { @start <= step < @end() }
+
+// The part of the note that sounds from step `from` up to step `to`, if there is one.
+pub fn Note.within(self, from: Int, to: Int) -> Note? {
+  (start, end) = (max(@start, from), min(@end(), to))
+  if start >= end { return none }
+  Note { start, length: end - start, pitch: @pitch }
+}
+
+pub type Melody { pub readonly notes: List<Note> }
+  // The notes are in order, and only one sounds at a time.
+  claim every later in 0..@notes.size {
+    every earlier in 0..later { @notes[earlier].end() <= @notes[later].start }
+  }
+
+pub fn Melody.new() -> Melody { Melody { notes: [] } }
+
+pub fn Melody.note_at(self, step: Int) -> Note? { @notes.first_where(note => note.covers(step)) }
+
+// The part of the melody that sounds from step `from` up to step `to`.
+pub fn Melody.within(self, from: Int, to: Int) -> Melody {
+  claim result.notes == @notes.filter_map(note => note.within(from, to))
+  claim every note in result.notes { from <= note.start and note.end() <= to }
+
+  var notes = List<Note>()
+  for note in @notes {
+    if note.within(from, to) is some(part) { notes.push(part) }
+  }
+
+  Melody { notes }
+}
+
+// The notes that sound in a half bar, cut to fit it.
+pub fn Melody.half_bar(self, index: Size) -> List<Note> {
+  @within(index * steps_per_half_bar, (index + 1) * steps_per_half_bar).notes
+}
+
+// Adds a note, which takes the place of whatever sounded at the same time.
+pub fn Melody.add(edit self, note: Note) {
+  claim @notes.has(note)
+
+  @notes = @within(0, note.start).notes + [note] + @within(note.end(), max_steps).notes
+}
+
+pub fn Melody.remove(edit self, note: Note) {
+  claim not @notes.has(note)
+
+  @notes.retain(other => other != note)
+}
