@@ -4,8 +4,7 @@
 // chord leads back to its first. So the search fixes the first chord, solves the line that returns
 // to it, and does that for each first chord that could still win.
 import ../music/chord { ChordId, chord_count }
-
-pub type Cost = u16
+import ./cost { Cost }
 
 // A cost for each chord.
 pub type Costs = [Cost; chord_count]

@@ -1,0 +1,78 @@
+// Adds up what a progression costs. These are the figures that the page shows.
+import ../music/chord { Chord }
+import ../music/key { Key }
+import ../music/melody { Melody, Note, steps_per_half_bar }
+import ./charges { color_charge, motion_charges, note_charge, role_charge }
+import ./preferences { Charge, Style }
+
+// All that a chord's cost needs to know of the melody. An anchor is where the home chord is
+// expected.
+pub data HalfBar { notes: List<Note>, is_anchor: Bool }
+
+pub fn half_bars(melody: Melody, key: Key, count: Size) -> List<HalfBar> {
+  claim result.size == count
+
+  List.filled_by(count, index => HalfBar {
+    notes: melody.half_bar(index),
+    is_anchor: index == 0 or index == homecoming(melody, key),
+  })
+}
+
+// The half bar in which the tune's last note starts, if that note is the tonic.
+fn homecoming(melody: Melody, key: Key) -> Int? {
+  last = try melody.notes.last()
+  if key.degree(last.pitch) == 0 { last.start / steps_per_half_bar } else { none }
+}
+
+// The ear judges a chord mostly by the note that it arrives with, and least by those off the beat.
+const step_weights = [4, 1, 2, 1]
+
+fn weight(note: Note) -> Int {
+  var total = 0
+  for step in note.start..note.end() { total += step_weights[step % steps_per_half_bar] }
+  total
+}
+
+// A line of a chord's bill.
+pub data Item { charge: Charge, points: Int }
+
+pub fn points(items: [Item]) -> Int { items.sum(item => item.points) }
+
+// One version's preferences, in one key.
+pub data Taste { key: Key, style: Style }
+
+fn Taste.item(self, charge: Charge, times: Int = 1) -> Item {
+  Item { charge, points: times * charge.price(@style) }
+}
+
+// What a chord is charged in a half bar, whatever its neighbors are.
+pub fn Taste.placing(self, half_bar: HalfBar, chord: Chord) -> List<Item> {
+  var items = List<Item>()
+  for note in half_bar.notes {
+    charge = note_charge(@key, chord, note.pitch) else continue
+    items.push(@item(charge, times: weight(note)))
+  }
+
+  items.push(@item(role_charge(@key, chord)))
+  items.push(@item(color_charge(chord.quality)))
+  if half_bar.is_anchor and not is_home(@key, chord) { items.push(@item(:away)) }
+  items
+}
+
+fn is_home(key: Key, chord: Chord) -> Bool {
+  chord.root == key.tonic and key.has_chord(chord) and chord.quality != :suspended
+}
+
+pub fn Taste.moving(self, from: Chord, to: Chord, crosses_bar: Bool) -> List<Item> {
+  motion_charges(@key, from, to, crosses_bar).map(charge => @item(charge))
+}
+
+pub type Cost = u16
+
+pub fn Taste.placing_cost(self, half_bar: HalfBar, chord: Chord) -> Cost {
+  Cost(points(@placing(half_bar, chord)))
+}
+
+pub fn Taste.moving_cost(self, from: Chord, to: Chord, crosses_bar: Bool) -> Cost {
+  Cost(points(@moving(from, to, crosses_bar)))
+}

@@ -1,0 +1,58 @@
+import ../helpers { a_minor, c_major, chord_named, tune }
+
+const plain = Taste { key: c_major, style: :plain }
+
+fn lines(items: [Item]) -> Text {
+  items.map(item => "{item.charge.name} {item.points}").join(", ")
+}
+
+fn placed(melody: Str, chord: Str) -> Text {
+  lines(plain.placing(half_bars(tune(melody), c_major, 1)[0], chord_named(chord)))
+}
+
+fn moved(from: Str, to: Str, crosses_bar: Bool = true) -> Text {
+  lines(plain.moving(chord_named(from), chord_named(to), crosses_bar))
+}
+
+test "a note outside the chord costs more when it's long or on the beat" {
+  expect placed("E4-3 D4-1", "C") == "outside_note 4, primary 0, bright 0"
+  expect placed("E4-2 D4-2", "C") == "outside_note 12, primary 0, bright 0"
+  expect placed("D4-2 E4-2", "C") == "outside_note 20, primary 0, bright 0"
+}
+
+test "a semitone rubs inside the key, and clashes outside it" {
+  expect placed("F4-1", "C") == "rubbing_note 20, primary 0, bright 0"
+  expect placed("E4-1", "Cm") == "clashing_note 40, borrowed 24, dark 0, away 40"
+}
+
+test "each chord has its role in the key" {
+  roles = ["G7", "Dm7", "E", "C7", "Fm6", "A♭", "F♯m"].map(
+    name => role_charge(c_major, chord_named(name))
+  )
+  expect roles == [:primary, :secondary, :applied, :applied, :borrowed, :borrowed, :remote]
+  expect role_charge(a_minor, chord_named("E7")) == :primary
+}
+
+test "a move is charged by where the root goes" {
+  expect moved("C", "F") == "fifth_down 2"
+  expect moved("C", "G") == "fifth_up 4"
+  expect moved("C", "Am") == "third_down 4"
+  expect moved("C", "C", crosses_bar: false) == "held 0"
+  expect moved("C", "C") == "held_over 3"
+  expect moved("A♭", "B♭") == "step_up 4, adrift 10"
+}
+
+test "tension has to resolve" {
+  expect moved("G7", "C") == "fifth_down 2"
+  expect moved("G7", "Am") == "step_up 4"
+  expect moved("G7", "F") == "step_down 8, unresolved 12"
+  expect moved("Gsus4", "G") == "recolored 5"
+  expect moved("Bdim", "Am") == "step_down 8, unresolved 12"
+}
+
+test "home is expected at the start, and under a last note that's the tonic" {
+  expect half_bars(tune("E4-8 C4-8"), c_major, 4).map(half => half.is_anchor)
+    == [true, false, true, false]
+  expect half_bars(tune("E4-8 D4-8"), c_major, 4).map(half => half.is_anchor)
+    == [true, false, false, false]
+}
