@@ -38,14 +38,16 @@ pub spec fn Problem.cost_from(self, path: [ChordId], slot: Int) -> Int {
   @slots[slot].costs[path[slot]] + @moves(slot)[path[slot]][next] + @cost_from(path, slot + 1)
 }
 
-pub fn Problem.cheapest_loop(self) -> List<ChordId> {
+pub data Loop { path: List<ChordId>, cost: Int }
+
+pub fn Problem.cheapest_loop(self) -> Loop {
   require @slots.size > 0
-  claim @accepts(result)
+  claim @accepts(result.path) and result.cost == @cost_from(result.path, 0)
   claim every other: List<ChordId> {
-    if @accepts(other) { @cost_from(result, 0) <= @cost_from(other, 0) }
+    if @accepts(other) { result.cost <= @cost_from(other, 0) }
   }
 
-  if @slots[0].pin is some(first) { return @loop_from(first).path }
+  if @slots[0].pin is some(first) { return @loop_from(first) }
 
   // A line that may end anywhere costs no more than a loop, so its cost rules most first chords
   // out.
@@ -68,10 +70,8 @@ pub fn Problem.cheapest_loop(self) -> List<ChordId> {
     if found.cost < best.cost { best = found }
   }
 
-  best.path
+  best
 }
-
-data Loop { path: List<ChordId>, cost: Int }
 
 // The cheapest loop that begins with this chord.
 fn Problem.loop_from(self, first: ChordId) -> Loop {

@@ -12,14 +12,14 @@ test "the return to the start can outweigh the best first chord" {
   var problem = even_problem(2)
   problem.slots[0].costs[3] = 5
   problem.across_bars[107][7] = 0
-  expect problem.cheapest_loop() == [7, 107]
+  expect problem.cheapest_loop().path == [7, 107]
 }
 
 test "a pin in the last slot decides the first" {
   var problem = even_problem(4)
   problem.across_bars[50][9] = 9
   problem.slots[3] = Slot { costs: [999; chord_count], pin: 50 }
-  path = problem.cheapest_loop()
+  path = problem.cheapest_loop().path
   expect (path[0], path[3]) == (9, 50)
 }
 
@@ -33,7 +33,7 @@ test "no pair of chords beats the loop that's found" {
     }
   }
 
-  found = problem.cheapest_loop()
+  found = problem.cheapest_loop().path
   least = cost_of_pair(problem, found[0], found[1])
   for first in 0..chord_count {
     for second in 0..chord_count { expect least <= cost_of_pair(problem, first, second) }
