@@ -1,0 +1,66 @@
+// All that a person has entered. Its chords aren't kept here, since they're worked out from this.
+import ./harmony/cost { HalfBar, half_bars }
+import ./harmony/harmonizer { Harmonizer, Version }
+import ./music/chord { Chord }
+import ./music/key { Key, estimate_key }
+import ./music/melody { Melody, max_bars, steps_per_bar }
+import ./music/samples { Sample }
+
+pub const max_half_bars = 2 * max_bars
+pub const slowest_tempo = 50
+pub const fastest_tempo = 180
+
+pub type Bars = Int where 1 <= it <= max_bars
+pub type HalfBarIndex = Int where 0 <= it < max_half_bars
+
+// In quarter notes a minute.
+pub type Tempo = Int where slowest_tempo <= it <= fastest_tempo
+
+// Notes and pins past the last bar are kept, so shortening the loop loses nothing.
+pub data Song {
+  melody: Melody = Melody(),
+  bars: Bars = 4,
+  pins: [Chord?; max_half_bars] = [none; max_half_bars],
+  chosen_key: Key? = none,
+  tempo: Tempo = 100,
+}
+
+pub fn Song.of_sample(sample: Sample) -> Song {
+  melody = sample.melody()
+  steps = melody.notes.last()?.end() else panic("a sample has no notes")
+  Song { melody, bars: steps.ceil_div(steps_per_bar), tempo: sample.tempo }
+}
+
+pub fn Song.steps(self) -> Size { @bars * steps_per_bar }
+
+pub fn Song.half_bar_count(self) -> Size { 2 * @bars }
+
+// The part of the melody that's inside the loop.
+pub fn Song.heard(self) -> Melody { @melody.within(0, @steps()) }
+
+pub fn Song.key(self) -> Key { @chosen_key else estimate_key(@heard()) }
+
+pub fn Song.half_bars(self) -> List<HalfBar> { half_bars(@heard(), @key(), @half_bar_count()) }
+
+pub fn Song.pin_count(self) -> Size { @pins[..@half_bar_count()].count(pin => pin is not none) }
+
+// Pins the chord, or unpins it if it's the one that's pinned there already.
+pub fn Song.toggle_pin(edit self, index: HalfBarIndex, chord: Chord) {
+  claim if old @pins[index] == chord { @pins[index] is none } else { @pins[index] == chord }
+
+  // The melody and the other pins are left alone.
+  claim identical(self, Song { ..old self, pins: @pins })
+  claim every other in 0..max_half_bars { other == index or @pins[other] == old @pins[other] }
+
+  @pins[index] = if @pins[index] == chord { none } else { chord }
+}
+
+pub fn Song.clear_pins(edit self) { @pins.fill(none) }
+
+pub fn Song.version(self, harmonizer: Harmonizer) -> Version {
+  // There's a chord for each half bar, and each pinned chord is in its place.
+  claim result.chords.size == 2 * @bars
+  claim every i, chord in result.chords { @pins[i] is none or @pins[i] == chord }
+
+  harmonizer.harmonize(@half_bars(), @pins[..@half_bar_count()])
+}

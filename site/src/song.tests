@@ -1,0 +1,37 @@
+import ./harmony/cost { Taste }
+import ./harmony/preferences { Style }
+import ./helpers { a_minor, c_major, chord_named, tune }
+
+fn chords(song: Song, style: Style) -> List<Chord> {
+  song.version(Harmonizer(Taste { key: song.key(), style })).chords
+}
+
+fn count_minor(chords: [Chord]) -> Int { chords.count(chord => chord.holds(chord.root + 3)) }
+
+test "each version of each sample lives up to its name" {
+  song = Song.of_sample(Sample.all[each(0..5)])
+  (plain, wistful, adventurous) =
+    (chords(song, :plain), chords(song, :wistful), chords(song, :adventurous))
+  expect plain[0] == song.key().home()
+  expect plain.all(chord => song.key().degree(chord.root) is 0 | 5 | 7)
+  expect count_minor(wistful) >= wistful.size / 2
+  expect adventurous.count(chord => not song.key().has_chord(chord)) >= adventurous.size / 4
+  expect plain != wistful and wistful != adventurous
+}
+
+test "the key comes from the notes inside the loop, unless one is chosen" {
+  song = Song { melody: tune("E4-2 G4-2 C4-4 Cs4-16 Fs4-16"), bars: 1 }
+  expect song.key() == c_major
+  expect Song { ..song, bars: 5 }.key() != c_major
+  expect Song { ..song, chosen_key: a_minor }.key() == a_minor
+}
+
+test "a pin outlasts a change of key, and a loop that's shortened and lengthened" {
+  var song = Song.of_sample(:twinkle)
+  song.toggle_pin(7, chord_named("E7"))
+  song.chosen_key = a_minor
+  song.bars = 1
+  expect chords(song, :plain).size == 2
+  song.bars = max_bars
+  expect chords(song, :plain)[7] == chord_named("E7")
+}
