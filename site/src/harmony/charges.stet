@@ -23,6 +23,11 @@ fn is_applied_dominant(key: Key, chord: Chord) -> Bool {
   chord.quality is :major | :seventh and key.has_pitch(chord.root) and key.has_pitch(chord.root + 5)
 }
 
+// A minor key borrows only on its own roots. B minor suits A minor, but F♯ minor sounds lost there.
+fn is_borrowed(key: Key, chord: Chord) -> Bool {
+  key.parallel().has_chord(chord) and (key.mode is :major or key.has_pitch(chord.root))
+}
+
 pub fn role_charge(key: Key, chord: Chord) -> Charge {
   degree = key.degree(chord.root)
   if is_native(key, chord) {
@@ -30,7 +35,7 @@ pub fn role_charge(key: Key, chord: Chord) -> Charge {
   }
 
   if is_applied_dominant(key, chord) { return :applied }
-  if key.parallel().has_chord(chord) { :borrowed } else { :remote }
+  if is_borrowed(key, chord) { :borrowed } else { :remote }
 }
 
 pub table color_charge(quality: Quality) -> Charge {

@@ -31,6 +31,8 @@ test "each chord has its role in the key" {
   )
   expect roles == [:primary, :secondary, :applied, :applied, :borrowed, :borrowed, :remote]
   expect role_charge(a_minor, chord_named("E7")) == :primary
+  expect role_charge(a_minor, chord_named("Bm")) == :borrowed
+  expect role_charge(a_minor, chord_named("F♯m")) == :remote
 }
 
 test "a move is charged by where the root goes" {
