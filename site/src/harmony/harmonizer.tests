@@ -1,7 +1,5 @@
 import ../helpers { c_major, chord_named, tune }
 import ../music/chord { all_chords }
-import ../music/key { Key }
-import ../music/melody { Melody, Note, Pitch }
 import ../music/spelling { chord_name }
 import ./cost { half_bars, points }
 import ./preferences { Style }

@@ -1,0 +1,79 @@
+.ruler {
+  display: flex;
+  padding-left: var(--gutter);
+  color: var(--muted-foreground);
+  font-size: 11px;
+  line-height: 20px;
+}
+.ruler span { flex: 1; padding-left: 4px }
+
+.frame {
+  --rows: 27;
+  --row-height: clamp(13px, round(down, (100dvh - 440px) / 27, 1px), 22px);
+  display: grid;
+  grid-template-columns: var(--gutter) 1fr;
+  height: calc(var(--rows) * var(--row-height));
+  user-select: none;
+  -webkit-user-select: none;
+}
+
+.keyboard { position: sticky; left: 0; z-index: 4; overflow: hidden; border-radius: 6px 0 0 6px }
+.keyboard div {
+  height: var(--row-height);
+  padding-left: 6px;
+  background: #d5d1dc;
+  box-shadow: inset 0 -1px #0002;
+  color: #45404f;
+  font-size: 10px;
+  line-height: var(--row-height);
+}
+.keyboard .black { background: linear-gradient(90deg, #26232f 72%, #d5d1dc 0); color: #d5d1dc }
+.keyboard .tonic { box-shadow: inset -5px 0 var(--tint); font-weight: 800 }
+
+.roll { --step: calc(100% / var(--steps)); position: relative; background: var(--well) }
+
+/* These are the lines at each bar, half bar and step. */
+.roll::after {
+  content: "";
+  position: absolute;
+  inset: 0;
+  background:
+    linear-gradient(90deg, #ffffff24 1px, transparent 0) 0 0 / calc(8 * var(--step)),
+    linear-gradient(90deg, #ffffff0e 1px, transparent 0) 0 0 / calc(4 * var(--step)),
+    linear-gradient(90deg, #ffffff08 1px, transparent 0) 0 0 / var(--step);
+  pointer-events: none;
+}
+
+.in-key, .band, .note {
+  position: absolute;
+  top: calc((var(--row) - 1) * var(--row-height));
+  left: calc(var(--start) * var(--step));
+  width: calc(var(--length) * var(--step));
+  height: var(--row-height);
+}
+
+.in-key { left: 0; width: 100%; background: #ffffff09; box-shadow: inset 0 -1px var(--well) }
+
+.band {
+  --length: 4;
+  background: color-mix(in srgb, var(--tint) 13%, transparent);
+  box-shadow: inset 0 -1px var(--well);
+}
+
+.note {
+  z-index: 2;
+  overflow: hidden;
+  padding-left: 2px;
+  border: 1px solid #e9e5f2;
+  border-radius: 4px;
+  background: #22202e;
+  color: #fff;
+  font-size: 10px;
+  font-weight: 700;
+  line-height: calc(var(--row-height) - 2px);
+  white-space: nowrap;
+  transition: background-color 0.25s;
+}
+.note.belongs { border-color: #0008; background: var(--tint); color: var(--ink) }
+.note.tied-back { border-left: 0; border-start-start-radius: 0; border-end-start-radius: 0 }
+.note.tied-on { border-right: 0; border-start-end-radius: 0; border-end-end-radius: 0 }

@@ -1,0 +1,65 @@
+// The piano roll: the melody, drawn over the notes of the chosen version's chords.
+import ../music/chord { Chord, pitch_class }
+import ../music/melody { Melody, highest_pitch, lowest_pitch, steps_per_half_bar }
+import ../music/pieces { pieces_over }
+import ../music/spelling { name_in_key }
+import ../studio
+
+// The grid's rows count from 1, at the top.
+fn row_of(pitch: Int) -> Int { highest_pitch - pitch + 1 }
+
+fn is_black_key(pitch: Int) -> Bool { pitch_class(pitch) is 1 | 3 | 6 | 8 | 10 }
+
+pub view Roll() {
+  <div class="ruler" aria-hidden="true">
+    for bar in 1..=studio.song.bars { <span>"{bar}"</span> }
+  </div>
+  <div class="frame">
+    <Keyboard/>
+    <div class="roll" style.--steps={studio.song.steps()}>
+      for pitch in lowest_pitch..=highest_pitch {
+        if studio.key.has_pitch(pitch) { <div class="in-key" style.--row={row_of(pitch)}></div> }
+      }
+      for index, chord in studio.chords key index {
+        <Column index={index} chord={chord} melody={studio.melody}/>
+      }
+    </div>
+  </div>
+}
+
+view Keyboard() {
+  <div class="keyboard" aria-hidden="true">
+    for row in 0..=highest_pitch - lowest_pitch {
+      pitch = highest_pitch - row
+      <div class.black={is_black_key(pitch)} class.tonic={studio.key.degree(pitch) == 0}>
+        if studio.key.has_pitch(pitch) { {name_in_key(studio.key, pitch).text()} }
+      </div>
+    }
+  </div>
+}
+
+// One half bar: a band for each of its chord's notes, and the melody on top.
+view Column(index: Size, chord: Chord, melody: Melody) {
+  for pitch in lowest_pitch..=highest_pitch {
+    if chord.holds(pitch) {
+      <div
+        class="band"
+        style.--row={row_of(pitch)}
+        style.--start={index * steps_per_half_bar}
+      ></div>
+    }
+  }
+  for piece in pieces_over(melody, index, studio.key, chord) key piece.part.start {
+    <div
+      class="note"
+      class.belongs={piece.belongs}
+      class.tied-back={piece.part.start > piece.whole.start}
+      class.tied-on={piece.part.end() < piece.whole.end()}
+      style.--row={row_of(piece.part.pitch)}
+      style.--start={piece.part.start}
+      style.--length={piece.part.length}
+    >
+      {piece.name.text()}
+    </div>
+  }
+}
