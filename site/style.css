@@ -49,3 +49,18 @@ body { background: #0e0d14 }
 
 .score { --gutter: 38px; margin: 6px 12px 10px; overflow-x: auto; scrollbar-width: thin }
 .sheet { position: relative }
+
+.toolbar { display: flex; flex-wrap: wrap; align-items: center; gap: 8px 20px }
+
+.control {
+  display: flex;
+  align-items: center;
+  gap: 8px;
+  color: var(--muted-foreground);
+  font-size: 13px;
+  font-weight: 400;
+  white-space: nowrap;
+
+  select { width: auto }
+  select, output { color: var(--foreground); font-variant-numeric: tabular-nums }
+}

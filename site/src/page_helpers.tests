@@ -12,3 +12,40 @@ pub fn open_twinkle() -> BrowserTab {
 pub fn read_all(tab: BrowserTab, selector: Str) -> Text { tab.texts(css(selector)).join(" ") }
 
 pub fn chart(tab: BrowserTab, style: Str) -> Text { read_all(tab, ".lane.tint-{style} .symbol") }
+
+pub fn open_empty() -> BrowserTab {
+  tab = open_tab("/")
+  tab.click("Write your own")
+  tab
+}
+
+// Where a pitch is in a roll of four bars. A step of 2.5 is the middle of the third one.
+pub fn place(tab: BrowserTab, step: F64, pitch: Int) -> (F64, F64) {
+  box = tab.bounding_box(css(".roll"))
+  (box.width * step / 32.0, box.height * (F64(81 - pitch) + 0.5) / 27.0)
+}
+
+pub fn point(tab: BrowserTab, step: F64, pitch: Int) {
+  (x, y) = place(tab, step, pitch)
+  tab.point_at(css(".roll"), x, y)
+}
+
+pub fn click_roll(tab: BrowserTab, step: F64, pitch: Int) {
+  point(tab, step, pitch)
+  tab.pointer_down()
+  tab.pointer_up()
+}
+
+// Measures what's drawn in a roll of four bars, as the start, length and pitch of each match.
+pub fn measure(tab: BrowserTab, selector: Str) -> List<(Int, Int, Int)> {
+  roll = tab.bounding_box(css(".roll"))
+  tab.bounding_boxes(css(selector)).map(
+    box => (
+      nearest((box.x - roll.x) / roll.width * 32.0),
+      nearest(box.width / roll.width * 32.0),
+      81 - nearest((box.y - roll.y) / roll.height * 27.0),
+    )
+  )
+}
+
+fn nearest(number: F64) -> Int { number.round().to_int() else panic("not a number") }

@@ -3,7 +3,7 @@ import ./harmony/cost { HalfBar, half_bars }
 import ./harmony/harmonizer { Harmonizer, Version }
 import ./music/chord { Chord }
 import ./music/key { Key, estimate_key }
-import ./music/melody { Melody, max_bars, steps_per_bar }
+import ./music/melody { Length, Melody, max_bars, steps_per_bar }
 import ./music/samples { Sample }
 
 pub const max_half_bars = 2 * max_bars
@@ -31,7 +31,7 @@ pub fn Song.of_sample(sample: Sample) -> Song {
   Song { melody, bars: steps.ceil_div(steps_per_bar), tempo: sample.tempo }
 }
 
-pub fn Song.steps(self) -> Size { @bars * steps_per_bar }
+pub fn Song.steps(self) -> Length { @bars * steps_per_bar }
 
 pub fn Song.half_bar_count(self) -> Size { 2 * @bars }
 

@@ -1,4 +1,5 @@
 // The song that's open, what's chosen in it, and the chords that follow from it.
+import extra/undo { History }
 import ./harmony/cost { Taste }
 import ./harmony/harmonizer { Harmonizer }
 import ./harmony/preferences { Style }
@@ -6,6 +7,10 @@ import ./song { Song }
 
 pub var song = Song.of_sample(:auld_lang_syne)
 pub var style = Style.plain
+var history = History<Song>.new()
+
+pub live can_undo = @history.can_undo()
+pub live can_redo = @history.can_redo()
 
 pub live key = @song.key()
 pub live melody = @song.heard()
@@ -18,4 +23,17 @@ pub live chords = @versions[Int(@style)].chords
 
 pub fn choose_style(chosen: Style) { @style = chosen }
 
-pub fn open(opened: Song) { @song = opened }
+// Makes a change as one step that can be undone.
+pub fn change(make_change: fn(edit Song)) {
+  var changed = copy @song
+  make_change(edit changed)
+  if changed == @song { return }
+  @history.record(@song)
+  @song = changed
+}
+
+pub fn open(opened: Song) { change(it => it = opened) }
+
+pub fn undo_change() { @history.undo(edit @song) }
+
+pub fn redo_change() { @history.redo(edit @song) }

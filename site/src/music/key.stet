@@ -36,9 +36,10 @@ pub fn Key.parallel(self) -> Key {
   Key { tonic: @tonic, mode: if @mode is :major { :minor } else { :major } }
 }
 
-// Tunes tend to begin in the tonic's chord, and to end on the tonic.
+// Tunes tend to begin in the tonic's chord, and to end on the tonic. A tune that's still being
+// entered may stop anywhere, so its ending mustn't count for much.
 const opening_bonus = 30
-const ending_bonus = 50
+const ending_bonus = 35
 
 fn Key.score(self, melody: Melody) -> Int {
   var total = melody.notes.sum(note => note.length * @mode.profile[@degree(note.pitch)])

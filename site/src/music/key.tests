@@ -24,3 +24,7 @@ test "a scale is heard in its own key" {
 
   expect estimate_key(melody) == key
 }
+
+test "an unfinished tune isn't taken to end on its tonic" {
+  expect key_name(estimate_key(tune("F4-2 F4-2 C5-2 C5-2"))) == "F major"
+}

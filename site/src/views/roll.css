@@ -44,7 +44,7 @@
   pointer-events: none;
 }
 
-.in-key, .band, .note {
+.in-key, .band, .note, .preview {
   position: absolute;
   top: calc((var(--row) - 1) * var(--row-height));
   left: calc(var(--start) * var(--step));
@@ -60,7 +60,7 @@
   box-shadow: inset 0 -1px var(--well);
 }
 
-.note {
+.note, .preview {
   z-index: 2;
   overflow: hidden;
   padding-left: 2px;
@@ -77,3 +77,22 @@
 .note.belongs { border-color: #0008; background: var(--tint); color: var(--ink) }
 .note.tied-back { border-left: 0; border-start-start-radius: 0; border-end-start-radius: 0 }
 .note.tied-on { border-right: 0; border-start-end-radius: 0; border-end-end-radius: 0 }
+
+/* A finger scrolls the score, unless it lands on a note. */
+.roll { cursor: crosshair; touch-action: manipulation }
+.note { touch-action: none }
+.grip-body { cursor: grab }
+.grip-tail { cursor: ew-resize }
+
+.preview { z-index: 1; border: 1px dashed #fff9; background: #ffffff18; pointer-events: none }
+
+.invitation {
+  position: absolute;
+  top: 38%;
+  z-index: 1;
+  width: min(100%, 100vw - 100px);
+  padding: 0 16px;
+  font: italic 22px / 1.3 var(--font-heading);
+  text-align: center;
+  pointer-events: none;
+}

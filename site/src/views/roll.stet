@@ -1,4 +1,5 @@
 // The piano roll: the melody, drawn over the notes of the chosen version's chords.
+import ../editor
 import ../music/chord { Chord, pitch_class }
 import ../music/melody { Melody, highest_pitch, lowest_pitch, steps_per_half_bar }
 import ../music/pieces { pieces_over }
@@ -16,12 +17,33 @@ pub view Roll() {
   </div>
   <div class="frame">
     <Keyboard/>
-    <div class="roll" style.--steps={studio.song.steps()}>
+    <div
+      class="roll grip-{editor.grip.name}"
+      style.--steps={studio.song.steps()}
+      on.pointerdown={editor.pointer_down(event)}
+      on.pointermove={editor.pointer_move(event)}
+      on.pointerup={editor.pointer_up(event)}
+      on.pointercancel={editor.cancel_press()}
+      on.pointerleave={editor.hide_cursor()}
+    >
       for pitch in lowest_pitch..=highest_pitch {
         if studio.key.has_pitch(pitch) { <div class="in-key" style.--row={row_of(pitch)}></div> }
       }
       for index, chord in studio.chords key index {
-        <Column index={index} chord={chord} melody={studio.melody}/>
+        <Column index={index} chord={chord} melody={editor.shown_melody}/>
+      }
+      if editor.ghost is some(note) {
+        <div
+          class="preview"
+          style.--row={row_of(note.pitch)}
+          style.--start={note.start}
+          style.--length={note.length}
+        >
+          {name_in_key(studio.key, note.pitch).text()}
+        </div>
+      }
+      if editor.shown_melody.notes.is_empty() {
+        <p class="invitation">"Click your tune in here, and the chords will follow."</p>
       }
     </div>
   </div>

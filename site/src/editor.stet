@@ -1,0 +1,82 @@
+// The state of the piano roll: where the pointer is, and what it's in the middle of.
+import ./gesture { Gesture, Grip, Spot }
+import ./music/melody { Length, Melody, Note }
+import ./studio
+
+pub table NoteValue | steps: Length | label: Str      | symbol: Str {
+  eighth            | 1             | "Eighth notes"  | "⅛"
+  quarter           | 2             | "Quarter notes" | "¼"
+  half              | 4             | "Half notes"    | "½"
+}
+
+// A hand shakes a little in a click, so a drag begins only after this many pixels.
+const drag_threshold = 4.0
+
+data Press { gesture: Gesture, pointer: Int, x: F64, y: F64, is_drag: Bool = false }
+
+pub var note_value = NoteValue.quarter
+var cursor: Spot? = none
+var press: Press? = none
+
+// What a press at the cursor would begin. The loop may have been shortened under the cursor.
+live aimed: Gesture? = if @cursor is some(spot) and spot.step < studio.song.steps() {
+  Gesture.begin(studio.song, spot, @note_value.steps)
+} else {
+  none
+}
+
+pub live grip: Grip = @press?.gesture.grip else @aimed?.grip else :nothing
+
+// The note that a click would add.
+pub live ghost: Note? = if @press is none { @aimed?.outcome(studio.song.steps()) } else { none }
+
+// The melody as it would be if the pointer were let go now, except that a note which is only being
+// held is still there.
+pub live shown_melody: Melody = {
+  var song = copy studio.song
+  if @press is some(press) and press.gesture.outcome(song.steps()) is not none {
+    press.gesture.apply(edit song)
+  }
+
+  song.heard()
+}
+
+// If the song changes during a drag, as by Undo, the note that's held may be gone.
+task drop_stale_press {
+  restart on studio.song
+
+  @press = none
+}
+
+pub fn choose_note_value(value: NoteValue) { @note_value = value }
+
+fn spot_of(event: PointerEvent) -> Spot {
+  Spot.at(event.x / event.width, event.y / event.height, studio.song.steps())
+}
+
+pub fn pointer_down(event: PointerEvent) {
+  if event.button != 0 or (@press is some(press) and press.pointer != event.id) { return }
+  gesture = Gesture.begin(studio.song, spot_of(event), @note_value.steps)
+  @press = Press { gesture, pointer: event.id, x: event.x, y: event.y }
+}
+
+pub fn pointer_move(event: PointerEvent) {
+  @cursor = if event.touch { none } else { spot_of(event) }
+  var held = @press else return
+  distance = max((event.x - held.x).abs(), (event.y - held.y).abs())
+  if held.pointer != event.id or not (held.is_drag or distance >= drag_threshold) { return }
+  held.is_drag = true
+  held.gesture.drag_to(spot_of(event))
+  @press = held
+}
+
+pub fn pointer_up(event: PointerEvent) {
+  held = @press else return
+  if held.pointer != event.id { return }
+  @press = none
+  studio.change(song => held.gesture.apply(edit song))
+}
+
+pub fn cancel_press() { @press = none }
+
+pub fn hide_cursor() { @cursor = none }
