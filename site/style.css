@@ -64,3 +64,15 @@ body { background: #0e0d14 }
   select { width: auto }
   select, output { color: var(--foreground); font-variant-numeric: tabular-nums }
 }
+
+button.tinted { border-color: transparent; background: var(--tint); color: var(--ink); font-weight: 700 }
+button.tinted:hover { filter: brightness(1.08) }
+
+.workspace { display: grid; grid-template-columns: minmax(0, 1fr); gap: 12px }
+
+@media (min-width: 960px) {
+  .workspace { grid-template-columns: minmax(0, 1fr) 330px }
+
+  /* The inspector is as tall as the score, and its list scrolls. */
+  .workspace > aside { contain: size }
+}

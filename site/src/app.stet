@@ -1,5 +1,6 @@
 import widgets/tooltips
 import ./studio
+import ./views/inspector { Inspector }
 import ./views/lanes { Lanes }
 import ./views/masthead { Masthead }
 import ./views/roll { Roll }
@@ -11,7 +12,7 @@ const narrowest_step = 13
 view Page() {
   <main class="page dark tint-{studio.style.name}">
     <Masthead/>
-    <Score/>
+    <div class="workspace"><Score/><Inspector/></div>
     <tooltips.Tooltips/>
   </main>
 }

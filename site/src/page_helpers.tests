@@ -49,3 +49,8 @@ pub fn measure(tab: BrowserTab, selector: Str) -> List<(Int, Int, Int)> {
 }
 
 fn nearest(number: F64) -> Int { number.round().to_int() else panic("not a number") }
+
+// Chords are counted from 1.
+pub fn select_chord(tab: BrowserTab, style: Str, number: Int) {
+  tab.click(css(".lane.tint-{style} .chord:nth-child({number})"))
+}

@@ -13,6 +13,10 @@ pub const fastest_tempo = 180
 pub type Bars = Int where 1 <= it <= max_bars
 pub type HalfBarIndex = Int where 0 <= it < max_half_bars
 
+pub fn half_bar_name(index: Size) -> Text {
+  "Bar {index / 2 + 1}, {if index % 2 == 0 { "first" } else { "second" }} half"
+}
+
 // In quarter notes a minute.
 pub type Tempo = Int where slowest_tempo <= it <= fastest_tempo
 
@@ -55,7 +59,9 @@ pub fn Song.toggle_pin(edit self, index: HalfBarIndex, chord: Chord) {
   @pins[index] = if @pins[index] == chord { none } else { chord }
 }
 
-pub fn Song.clear_pins(edit self) { @pins.fill(none) }
+pub fn Song.clear_pins(edit self) {
+  for index in 0..@half_bar_count() { @pins[index] = none }
+}
 
 pub fn Song.version(self, harmonizer: Harmonizer) -> Version {
   // There's a chord for each half bar, and each pinned chord is in its place.

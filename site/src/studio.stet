@@ -1,12 +1,15 @@
 // The song that's open, what's chosen in it, and the chords that follow from it.
 import extra/undo { History }
+import ./harmony/bill { Setting }
 import ./harmony/cost { Taste }
 import ./harmony/harmonizer { Harmonizer }
 import ./harmony/preferences { Style }
-import ./song { Song }
+import ./music/chord { Chord }
+import ./song { HalfBarIndex, Song }
 
 pub var song = Song.of_sample(:auld_lang_syne)
 pub var style = Style.plain
+var last_selected: HalfBarIndex = 0
 var history = History<Song>.new()
 
 pub live can_undo = @history.can_undo()
@@ -21,6 +24,17 @@ live harmonizers = Style.all.map(each_style => Harmonizer(Taste { key: @key, sty
 pub live versions = @harmonizers.map(harmonizer => @song.version(harmonizer))
 pub live chords = @versions[Int(@style)].chords
 
+// The loop may have been shortened since a half bar was selected.
+pub live selected: HalfBarIndex = min(@last_selected, @song.half_bar_count() - 1)
+pub live selected_chord = @chords[@selected]
+
+pub live setting =
+  Setting.at(Taste { key: @key, style: @style }, @song.half_bars(), @chords, @selected)
+
+pub fn select(index: HalfBarIndex) { @last_selected = index }
+
+pub fn select_neighbor(offset: Int) { select((@selected + offset).floor_mod(@chords.size)) }
+
 pub fn choose_style(chosen: Style) { @style = chosen }
 
 // Makes a change as one step that can be undone.
@@ -31,6 +45,8 @@ pub fn change(make_change: fn(edit Song)) {
   @history.record(@song)
   @song = changed
 }
+
+pub fn toggle_pin(chord: Chord) { change(it => it.toggle_pin(@selected, chord)) }
 
 pub fn open(opened: Song) { change(it => it = opened) }
 

@@ -68,3 +68,7 @@
   .flash { animation: flash 1.1s ease-out }
 }
 @keyframes flash { from { opacity: 0.6 } }
+
+.lane .chord.pinned { background: var(--tint); color: var(--ink) }
+.chord[aria-current="true"] { box-shadow: inset 0 0 0 2px #fff }
+.pin { position: absolute; bottom: 4px; left: 3px; width: 10px; height: 10px; fill: currentColor }

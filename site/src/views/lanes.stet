@@ -1,9 +1,11 @@
 // The three versions, each as a row of chords under the piano roll.
+import icons { Icon }
 import ../harmony/preferences { Style }
 import ../music/chord { Chord }
-import ../music/spelling { numeral }
+import ../music/spelling { chord_name, numeral }
+import ../song { half_bar_name }
 import ../studio
-import ./symbol { ChordSymbol }
+import ./parts { ChordSymbol }
 
 pub view Lanes() {
   for style in Style.all { <Lane style={style}/> }
@@ -27,16 +29,34 @@ view Lane(style: Style) {
       <span class="cost">"cost {@version.cost}"</span>
     </div>
     <div class="chords">
-      for index, chord in @version.chords key index { <ChordButton style={style} chord={chord}/> }
+      for index, chord in @version.chords key index {
+        <ChordButton style={style} index={index} chord={chord}/>
+      }
     </div>
   </div>
 }
 
-view ChordButton(style: Style, chord: Chord) {
-  <button class="plain chord" on.click={studio.choose_style(style)}>
+view ChordButton(style: Style, index: Size, chord: Chord) {
+  live is_pinned = studio.song.pins[index] is not none
+  live label = "{half_bar_name(index)}: {chord_name(studio.key, chord)}"
+
+  fn select() {
+    studio.choose_style(style)
+    studio.select(index)
+  }
+
+  <button
+    class="plain chord"
+    class.pinned={@is_pinned}
+    aria-label={if @is_pinned { "{@label}, pinned" } else { @label }}
+    aria-current={studio.style == style and studio.selected == index}
+    on.click={select()}
+    on.dblclick={studio.toggle_pin(chord)}
+  >
     // The key makes a new element for a new chord, which flashes to show what has been rearranged.
     <span class="flash" key={chord.id()}></span>
     <ChordSymbol chord={chord}/>
     <span class="numeral">{numeral(studio.key, chord)}</span>
+    if @is_pinned { <Icon class="pin" name={icons.pin}/> }
   </button>
 }

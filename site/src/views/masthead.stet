@@ -4,6 +4,7 @@ import widgets/menus
 import ../music/samples { Sample }
 import ../song { Song }
 import ../studio
+import ./parts { IconButton }
 
 pub view Masthead() {
   <header class="masthead">
@@ -25,10 +26,6 @@ pub view Masthead() {
       />
     </div>
   </header>
-}
-
-view IconButton(label: Str, icon: icons.Drawing, ...button) {
-  <button class="icon ghost" aria-label={label} data-tip={label} ...><Icon name={icon}/></button>
 }
 
 view TuneMenu() {

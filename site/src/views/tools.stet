@@ -24,6 +24,11 @@ pub view Tools() {
         }
       </div>
     </div>
+    if studio.song.pin_count() > 0 {
+      <button class="ghost end" on.click={studio.change(song => song.clear_pins())}>
+        <Icon name={icons.pin_off}/>"Clear {studio.song.pin_count().with_noun("pin", "pins")}"
+      </button>
+    }
   </div>
 }
 
@@ -66,7 +71,9 @@ view BarStepper() {
 
 pub view Legend() {
   <p class="legend">
-    <span>"Click to add or remove a note. Drag to move it, or pull its end to stretch it."</span>
+    <span>
+      "Click to add or remove a note. Drag to move it, or pull its end. Double-click a chord to pin it."
+    </span>
     <span class="swatch filled">"In the chord"</span>
     <span class="swatch">"Outside it"</span>
   </p>

@@ -1,0 +1,15 @@
+.search { display: grid; grid-template-columns: auto minmax(0, 1fr); align-items: center; gap: 16px; margin-bottom: 8px }
+.search h3 { margin: 0; font: italic 600 17px var(--font-heading) }
+
+.alternatives {
+  --background: var(--panel);
+  --card: var(--panel);
+  flex: 1 1 auto;
+  height: 300px;
+  min-height: 0;
+  font-size: 13px;
+  scrollbar-width: thin;
+}
+.alternatives :global(.symbol) { font-size: 16px }
+.alternatives :global(:is(td, th)) { height: 35px; padding: 0 0 0 4px }
+.alternatives :global([aria-pressed="true"]) { background: var(--tint); color: var(--ink) }

@@ -1,0 +1,76 @@
+import test_tabs { css, open_tab }
+import ../page_helpers { chart, open_empty, open_twinkle, read_all, select_chord }
+
+with test_tabs
+
+test "the inspector spells a chord and itemizes its cost" {
+  tab = open_tab("/")
+  select_chord(tab, "plain", 4)
+  expect tab.is_visible("C major: C E G")
+  expect read_all(tab, ".bill .belongs") == "G"
+
+  // The A is on steps that weigh 2 and 1, at 4 points each.
+  expect tab.texts(css(".bill > div")) == [
+    "Holding the melody G A 12",
+    "The chord itself I, IV or V · Major triad 0",
+    "From C Same chord, within the bar 0",
+    "On to F Root falls a fifth 2",
+    "Cost to the plain version 14",
+  ]
+}
+
+test "the first and last chords are neighbors" {
+  tab = open_tab("/")
+  tab.click("Wistful")
+  expect tab.has_text(css(".bill"), "From B♭m, at the end")
+  tab.click("Previous chord")
+  expect tab.name_of(css(".chord[aria-current=true]")) == "Bar 8, second half: B♭m"
+  expect tab.has_text(css(".bill"), "On to Fmaj7, back at the start")
+}
+
+test "other chords are listed cheapest first, and can be found as they're typed" {
+  tab = open_twinkle()
+  select_chord(tab, "plain", 3)
+
+  // Between two F chords, B♭ costs 2 + 4, and Dm costs 6 for itself and 4 + 8 for its moves.
+  expect tab.texts(css(".alternatives tbody tr"))[..2] == ["B♭ D D 6", "Dm D D 18"]
+  tab.type("Find a chord", "Bbm6")
+  expect read_all(tab, ".alternatives .symbol") == "B♭m6"
+}
+
+test "a replacement is pinned in every version, and unpinning puts things back" {
+  tab = open_twinkle()
+  (melody, wistful) = (read_all(tab, ".note"), chart(tab, "wistful"))
+  select_chord(tab, "plain", 3)
+  tab.click("Pin Dm")
+  expect chart(tab, "plain") == "F F Dm F B♭ F C F"
+  expect read_all(tab, ".lane.tint-plain .cost") == "cost 33"
+  expect read_all(tab, ".pinned .symbol") == "Dm Dm Dm"
+  expect read_all(tab, ".note") == melody
+  tab.click("Unpin")
+  expect chart(tab, "wistful") == wistful and tab.count(css(".pinned")) == 0
+}
+
+test "a pin on the first chord rearranges the last" {
+  tab = open_empty()
+  tab.click("Adventurous")
+  expect not chart(tab, "adventurous").ends_with(" E7")
+  tab.type("Find a chord", "Am7")
+  tab.click("Pin Am7")
+  expect chart(tab, "adventurous").ends_with(" E7")
+}
+
+test "a pin outlasts a new key and a shorter loop, until it's cleared" {
+  tab = open_twinkle()
+  select_chord(tab, "adventurous", 7)
+  tab.click("Pin")
+  tab.type("Key", "C minor")
+  tab.click("Remove a bar")
+  expect tab.name_of(css(".chord[aria-current=true]")).starts_with("Bar 3, second half")
+  tab.click("Add a bar")
+  expect read_all(tab, ".pinned .symbol") == "B♭m6 B♭m6 B♭m6"
+  tab.click("Clear 1 pin")
+  expect tab.count(css(".pinned")) == 0
+  tab.click("Undo")
+  expect tab.count(css(".pinned")) == 3
+}
