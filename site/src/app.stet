@@ -1,10 +1,14 @@
+import widgets/toasts
 import widgets/tooltips
+import ./sound/speaker { BrowserSpeaker, Speaker }
 import ./studio
 import ./views/inspector { Inspector }
 import ./views/lanes { Lanes }
 import ./views/masthead { Masthead }
 import ./views/roll { Roll }
 import ./views/tools { Legend, Tools }
+
+with Speaker = BrowserSpeaker {}
 
 // Below this many pixels for a step, chord names wouldn't fit, so the score scrolls.
 const narrowest_step = 13
@@ -13,6 +17,7 @@ view Page() {
   <main class="page dark tint-{studio.style.name}">
     <Masthead/>
     <div class="workspace"><Score/><Inspector/></div>
+    <toasts.ToastList/>
     <tooltips.Tooltips/>
   </main>
 }

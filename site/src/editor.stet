@@ -1,6 +1,7 @@
 // The state of the piano roll: where the pointer is, and what it's in the middle of.
 import ./gesture { Gesture, Grip, Spot }
 import ./music/melody { Length, Melody, Note }
+import ./player
 import ./studio
 
 pub table NoteValue | steps: Length | label: Str      | symbol: Str {
@@ -58,6 +59,7 @@ pub fn pointer_down(event: PointerEvent) {
   if event.button != 0 or (@press is some(press) and press.pointer != event.id) { return }
   gesture = Gesture.begin(studio.song, spot_of(event), @note_value.steps)
   @press = Press { gesture, pointer: event.id, x: event.x, y: event.y }
+  player.try_pitch(spot_of(event).pitch)
 }
 
 pub fn pointer_move(event: PointerEvent) {
@@ -66,7 +68,9 @@ pub fn pointer_move(event: PointerEvent) {
   distance = max((event.x - held.x).abs(), (event.y - held.y).abs())
   if held.pointer != event.id or not (held.is_drag or distance >= drag_threshold) { return }
   held.is_drag = true
+  last_pitch = held.gesture.pitch()
   held.gesture.drag_to(spot_of(event))
+  if held.gesture.pitch() != last_pitch { player.try_pitch(held.gesture.pitch()) }
   @press = held
 }
 

@@ -38,6 +38,10 @@ pub fn Gesture.drag_to(edit self, spot: Spot) {
   @to = spot
 }
 
+pub fn Gesture.pitch(self) -> Pitch {
+  if @grip is :body and @to is some(to) { to.pitch } else { @note.pitch }
+}
+
 // The note that the gesture leaves in a loop of this many steps. A click on a note leaves none.
 pub fn Gesture.outcome(self, steps: Length) -> Note? {
   to = @to else return if @grip is :nothing { @note } else { none }

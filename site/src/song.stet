@@ -5,6 +5,7 @@ import ./music/chord { Chord }
 import ./music/key { Key, estimate_key }
 import ./music/melody { Length, Melody, max_bars, steps_per_bar }
 import ./music/samples { Sample }
+import ./sound/arrangement { Pattern }
 
 pub const max_half_bars = 2 * max_bars
 pub const slowest_tempo = 50
@@ -27,6 +28,7 @@ pub data Song {
   pins: [Chord?; max_half_bars] = [none; max_half_bars],
   chosen_key: Key? = none,
   tempo: Tempo = 100,
+  pattern: Pattern = :flowing,
 }
 
 pub fn Song.of_sample(sample: Sample) -> Song {

@@ -5,10 +5,12 @@ import ./harmony/cost { Taste }
 import ./harmony/harmonizer { Harmonizer }
 import ./harmony/preferences { Style }
 import ./music/chord { Chord }
-import ./song { HalfBarIndex, Song }
+import ./song { HalfBarIndex, Song, Tempo }
 
 pub var song = Song.of_sample(:auld_lang_syne)
 pub var style = Style.plain
+pub var songs_opened = 0
+var is_sliding = false
 var last_selected: HalfBarIndex = 0
 var history = History<Song>.new()
 
@@ -44,12 +46,30 @@ pub fn change(make_change: fn(edit Song)) {
   if changed == @song { return }
   @history.record(@song)
   @song = changed
+  @is_sliding = false
 }
 
 pub fn toggle_pin(chord: Chord) { change(it => it.toggle_pin(@selected, chord)) }
 
-pub fn open(opened: Song) { change(it => it = opened) }
+pub fn open(opened: Song) {
+  change(it => it = opened)
+  @last_selected = 0
+  @songs_opened += 1
+}
 
-pub fn undo_change() { @history.undo(edit @song) }
+// A slider sends many changes, so a run of them is one step to undo.
+pub fn slide_tempo(tempo: Tempo) {
+  if not @is_sliding { @history.record(@song) }
+  @song.tempo = tempo
+  @is_sliding = true
+}
 
-pub fn redo_change() { @history.redo(edit @song) }
+pub fn undo_change() {
+  @history.undo(edit @song)
+  @is_sliding = false
+}
+
+pub fn redo_change() {
+  @history.redo(edit @song)
+  @is_sliding = false
+}

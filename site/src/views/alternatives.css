@@ -13,3 +13,7 @@
 .alternatives :global(.symbol) { font-size: 16px }
 .alternatives :global(:is(td, th)) { height: 35px; padding: 0 0 0 4px }
 .alternatives :global([aria-pressed="true"]) { background: var(--tint); color: var(--ink) }
+
+.hear { display: flex; align-items: center; gap: 8px; width: 100%; height: 32px; padding: 0 }
+.hear :global(svg) { color: var(--muted-foreground) }
+.hear:hover, .hear:hover :global(svg) { color: var(--tint) }

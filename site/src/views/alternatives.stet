@@ -1,9 +1,10 @@
 // Every chord that could take the selected one's place, cheapest first.
 import fields
-import icons
+import icons { Icon }
 import extra/data_table
 import ../music/chord { Chord, ChordId, all_chords }
 import ../music/spelling { chord_name }
+import ../player
 import ../studio
 import ./parts { ChordSymbol, IconButton, MelodyChips }
 
@@ -35,7 +36,13 @@ pub view Alternatives() {
     view cell(row, field) {
       chord = Chord.from_id(row.id)
       match field {
-        "name" => <ChordSymbol chord={chord}/>
+        "name" => <button
+          class="plain hear"
+          aria-label="Hear {row.name}"
+          on.click={player.stop_and_try_chord(chord)}
+        >
+          <Icon name={icons.volume_2}/><ChordSymbol chord={chord}/>
+        </button>
         "melody" => <MelodyChips notes={studio.setting.half_bar.notes} chord={chord}/>
         "cost" => "{row.cost}"
         else => <IconButton

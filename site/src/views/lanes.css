@@ -72,3 +72,4 @@
 .lane .chord.pinned { background: var(--tint); color: var(--ink) }
 .chord[aria-current="true"] { box-shadow: inset 0 0 0 2px #fff }
 .pin { position: absolute; bottom: 4px; left: 3px; width: 10px; height: 10px; fill: currentColor }
+.lane.chosen .chord.sounding { background: color-mix(in srgb, var(--tint) 55%, #fff); color: var(--ink) }

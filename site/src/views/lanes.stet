@@ -3,6 +3,7 @@ import icons { Icon }
 import ../harmony/preferences { Style }
 import ../music/chord { Chord }
 import ../music/spelling { chord_name, numeral }
+import ../player
 import ../song { half_bar_name }
 import ../studio
 import ./parts { ChordSymbol }
@@ -43,10 +44,12 @@ view ChordButton(style: Style, index: Size, chord: Chord) {
   fn select() {
     studio.choose_style(style)
     studio.select(index)
+    player.try_chord(chord)
   }
 
   <button
     class="plain chord"
+    class.sounding={player.sounding_half_bar == index}
     class.pinned={@is_pinned}
     aria-label={if @is_pinned { "{@label}, pinned" } else { @label }}
     aria-current={studio.style == style and studio.selected == index}

@@ -5,10 +5,12 @@ import ../music/samples { Sample }
 import ../song { Song }
 import ../studio
 import ./parts { IconButton }
+import ./transport { Transport }
 
 pub view Masthead() {
   <header class="masthead">
     <h1>"Chords for " <em>"Your"</em> " Melody"</h1>
+    <Transport/>
     <div class="row">
       <button on.click={studio.open(Song {})}><Icon name={icons.pencil}/>"Write your own"</button>
       <TuneMenu/>

@@ -96,3 +96,15 @@
   text-align: center;
   pointer-events: none;
 }
+
+.selection, .playhead { position: absolute; inset-block: 0; left: calc(var(--start) * var(--step)); pointer-events: none }
+.selection { width: calc(4 * var(--step)); background: #ffffff0d; box-shadow: inset 0 -2px var(--tint) }
+
+/* The playhead is drawn anew at each step, and glides across it. */
+.playhead { z-index: 3; width: 0; border-right: 2px solid #fff }
+@media (prefers-reduced-motion: no-preference) {
+  .playhead { animation: glide calc(var(--seconds) * 1s) linear forwards }
+}
+@keyframes glide { to { width: var(--step) } }
+
+.note.sounding { box-shadow: 0 0 14px 2px var(--tint); filter: brightness(1.25) }

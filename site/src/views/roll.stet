@@ -4,6 +4,7 @@ import ../music/chord { Chord, pitch_class }
 import ../music/melody { Melody, highest_pitch, lowest_pitch, steps_per_half_bar }
 import ../music/pieces { pieces_over }
 import ../music/spelling { name_in_key }
+import ../player
 import ../studio
 
 // The grid's rows count from 1, at the top.
@@ -31,6 +32,15 @@ pub view Roll() {
       }
       for index, chord in studio.chords key index {
         <Column index={index} chord={chord} melody={editor.shown_melody}/>
+      }
+      <div class="selection" style.--start={studio.selected * steps_per_half_bar}></div>
+      if player.playhead is some(step) and step < studio.song.steps() {
+        <div
+          class="playhead"
+          key={step}
+          style.--start={step}
+          style.--seconds={player.step_seconds}
+        ></div>
       }
       if editor.ghost is some(note) {
         <div
@@ -75,6 +85,7 @@ view Column(index: Size, chord: Chord, melody: Melody) {
     <div
       class="note"
       class.belongs={piece.belongs}
+      class.sounding={player.playhead is some(step) and piece.whole.covers(step)}
       class.tied-back={piece.part.start > piece.whole.start}
       class.tied-on={piece.part.end() < piece.whole.end()}
       style.--row={row_of(piece.part.pitch)}

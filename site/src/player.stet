@@ -1,0 +1,104 @@
+// Loops the chosen version, and plays single notes and chords as they're tried.
+import widgets/toasts
+import ./harmony/preferences { Style }
+import ./music/chord { Chord }
+import ./music/melody { Pitch, steps_per_half_bar }
+import ./sound/arrangement { Sound, accompany, arrange }
+import ./sound/speaker { Speaker, Tone }
+import ./studio
+
+// Notes are handed to the speaker this many seconds early, so that a busy page doesn't stutter.
+const look_ahead = 0.25
+
+// A note that's due at once would lose its beginning.
+const lead_in = 0.03
+
+pub var is_playing = false
+pub var takes_turns = false
+
+// The step that's sounding.
+pub var playhead: Int? = none
+pub live sounding_half_bar = @playhead.map(step => step / steps_per_half_bar)
+
+// A step is half a beat.
+pub live step_seconds = 30.0 / F64(studio.song.tempo)
+pub live sounds = arrange(studio.melody, studio.chords, studio.song.pattern)
+
+pub fn toggle() {
+  if not Speaker.wake() {
+    return toasts.show("This browser can't make sound.", kind: :error)
+  }
+
+  Speaker.hush()
+  @is_playing = not @is_playing
+  @playhead = none
+}
+
+pub fn set_takes_turns(is_on: Bool) { @takes_turns = is_on }
+
+data Cue { step: Int, time: F64 }
+
+// Each step is looked up just before it's due, so edits are heard without the loop starting over.
+task play_loop {
+  run while @is_playing
+  restart on studio.songs_opened
+
+  var next = Cue { step: 0, time: 0.0 }, waiting = List<Cue>()
+  loop {
+    now = Speaker.now()
+
+    // After a stall the tune goes on from where it was, and doesn't rush to catch up.
+    next.time = max(next.time, now + lead_in)
+    while next.time < now + look_ahead {
+      if next.step >= studio.song.steps() {
+        next.step = 0
+        if @takes_turns {
+          studio.choose_style(Style.all[(Int(studio.style) + 1) % Style.all.size])
+        }
+      }
+
+      play(@sounds.filter(sound => sound.start == next.step), next)
+      waiting.push(next)
+      next = Cue { step: next.step + 1, time: next.time + @step_seconds }
+    }
+
+    if waiting.last_where(cue => cue.time <= now) is some(cue) { @playhead = cue.step }
+    waiting.retain(cue => cue.time > now)
+    await sleep(25ms)
+  }
+}
+
+fn play(sounds: [Sound], cue: Cue) {
+  for sound in sounds {
+    Speaker.play(Tone {
+      voice: sound.voice,
+      pitch: sound.pitch,
+      start: cue.time + F64(sound.start - cue.step) * @step_seconds,
+      seconds: F64(sound.length) * @step_seconds,
+    })
+  }
+}
+
+// A sample would clash with the loop, so it's only played while that's stopped.
+fn play_sample(sounds: [Sound], first_step: Int) {
+  if @is_playing or not Speaker.wake() { return }
+  Speaker.hush()
+  play(sounds, Cue { step: first_step, time: Speaker.now() + lead_in })
+}
+
+pub fn try_pitch(pitch: Pitch) {
+  play_sample([Sound { voice: :lead, pitch, start: 0, length: 1 }], 0)
+}
+
+// Plays the selected half bar's melody over this chord.
+pub fn try_chord(chord: Chord) {
+  start = studio.selected * steps_per_half_bar
+  melody = arrange(studio.melody.within(start, start + steps_per_half_bar), [], :silent)
+  play_sample(melody + accompany(chord, studio.selected, :held), start)
+}
+
+// The same, but it stops the loop in order to be heard.
+pub fn stop_and_try_chord(chord: Chord) {
+  if @is_playing { toggle() }
+  try_chord(chord)
+}

@@ -1,0 +1,105 @@
+import test_tabs { css, open_tab, wait }
+import ./page_helpers { click_roll, open_empty, open_twinkle, read_all, select_chord }
+import ./sound/arrangement { Voice }
+
+// Its clock moves on by one of the player's naps each time that it's read.
+shared type FakeSpeaker { time: F64 = 0.0 }
+
+FakeSpeaker is Speaker {
+  fn wake(self) -> Bool { true }
+
+  fn now(edit self) -> F64 {
+    @time += 0.025
+    @time
+  }
+
+  fn play(self, _tone: Tone) {}
+  fn hush(self) {}
+}
+
+with test_tabs, Speaker = FakeSpeaker {}
+
+fn heard(voice: Voice) -> List<Tone> {
+  Speaker.play.calls.map(call => call.args.tone).filter(tone => tone.voice == voice)
+}
+
+fn pitches(voice: Voice) -> List<Int> { heard(voice).map(tone => tone.pitch) }
+
+const twinkle = [65, 65, 72, 72, 74, 74, 72, 70, 70, 69, 69, 67, 67, 65]
+
+test "the loop plays the melody and the chords in time, and comes round without a gap" {
+  tab = open_twinkle()
+  tab.type("Tempo", "120")
+  tab.click("Play")
+  wait(8s)
+  expect pitches(:lead) == twinkle[..] + [65]
+  expect pitches(:bass) == [41, 41, 46, 41, 46, 41, 48, 41, 41]
+  lead = heard(:lead)
+  expect lead[12..].map(tone => (tone.start - lead[0].start).to_fixed(3))
+    == ["6.500", "7.000", "8.000"]
+  expect lead[12..].map(tone => tone.seconds) == [0.5, 1.0, 0.5]
+}
+
+test "the page lights up what's sounding, until it's stopped" {
+  tab = open_twinkle()
+  tab.type("Tempo", "120")
+  tab.click("Play")
+  wait(2200ms)
+  expect read_all(tab, ".note.sounding") == "D"
+  expect read_all(tab, ".chosen .sounding .symbol") == "B♭"
+  tab.click("Stop")
+  played = Speaker.play.calls.size
+  wait(1s)
+  expect Speaker.play.calls.size == played and Speaker.hush.calls.size == 2
+  expect tab.count(css(".sounding")) == 0
+}
+
+test "the versions take turns, under the same melody" {
+  tab = open_twinkle()
+  tab.type("Tempo", "180")
+  tab.click("Adventurous")
+  tab.click("All three in turn")
+  tab.click("Play")
+  wait(10s)
+  expect read_all(tab, ".chosen .title") == "Plain"
+  expect pitches(:lead) == twinkle[..] + twinkle[..]
+  expect pitches(:bass) == [41, 50, 43, 50, 43, 41, 46, 41, 41, 41, 46, 41, 46, 41, 48, 41]
+}
+
+test "a pin is heard without the loop starting over" {
+  tab = open_twinkle()
+  tab.click("Play")
+  wait(1s)
+  select_chord(tab, "plain", 3)
+  tab.click("Pin Dm")
+  wait(2s)
+  expect pitches(:bass) == [41, 41, 50]
+}
+
+test "the melody can be heard alone" {
+  tab = open_twinkle()
+  tab.type("Accompaniment", "Melody alone")
+  tab.click("Play")
+  wait(900ms)
+  expect pitches(:lead) == [65, 65] and Speaker.play.calls.size == 2
+}
+
+test "a chord can be heard under its melody before it's pinned" {
+  tab = open_twinkle()
+  select_chord(tab, "plain", 3)
+  tab.click("Hear Dm")
+  expect pitches(:keys) == [53, 58, 62, 53, 57, 62] and pitches(:lead) == [74, 74, 74, 74]
+  expect tab.count(css(".pinned")) == 0
+}
+
+test "a note sounds as it's entered" {
+  click_roll(open_empty(), 3.5, 63)
+  expect pitches(:lead) == [63]
+}
+
+test "a browser with no sound says so" {
+  tab = open_tab("/")
+  Speaker.wake.answer_next(false)
+  tab.click("Play")
+  expect tab.is_visible("This browser can't make sound.") and tab.is_visible("Play")
+}

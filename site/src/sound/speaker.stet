@@ -1,0 +1,75 @@
+// Sound goes through a port, so that tests can hear what's played.
+import browser
+import ./arrangement { Voice }
+import ./synth
+
+// Times are in seconds, on the speaker's own clock.
+pub data Tone { voice: Voice, pitch: Int, start: F64, seconds: F64 }
+
+pub port Speaker {
+  // Gets ready to play, and returns false if this browser can't.
+  wake() -> Bool
+  now() -> F64
+  play(tone: Tone)
+
+  // Silences what's sounding, and what's due to.
+  hush()
+}
+
+// A browser allows sound only after a click or a key press, so this is made for the first note.
+// Notes go into `channel`, which can be cut off and replaced.
+data Rig { context: AudioContext, room: GainNode, channel: GainNode }
+
+var rig: Rig? = none
+
+pub data BrowserSpeaker {}
+
+pub BrowserSpeaker is Speaker {
+  fn wake(self) -> Bool { wake_rig() }
+  fn now(self) -> F64 { rig_time() }
+  fn play(self, tone: Tone) { play_tone(tone) }
+  fn hush(self) { replace_channel() }
+}
+
+fn wake_rig() -> Bool {
+  if @rig is some(rig) {
+    if rig.context.state != :running { resume(rig.context) }
+  } else if window.supports("AudioContext") {
+    context = AudioContext()
+    room = synth.build_room(context)
+    @rig = Rig { context, room, channel: open_channel(room) }
+  }
+
+  @rig is not none
+}
+
+fn rig_time() -> F64 {
+  if @rig is some(rig) { rig.context.current_time } else { 0.0 }
+}
+
+fn play_tone(tone: Tone) {
+  if @rig is some(rig) {
+    synth.play_note(rig.channel, tone.voice, tone.pitch, tone.start, tone.seconds)
+  }
+}
+
+// A sudden cut would click, so the old channel fades.
+fn replace_channel() {
+  if @rig is some(rig) {
+    rig.channel.gain.set_target_at_time(0.0, rig.context.current_time, 0.02)
+    @rig = Rig { ..rig, channel: open_channel(rig.room) }
+  }
+}
+
+fn open_channel(room: GainNode) -> GainNode {
+  channel = GainNode(room.context)
+  channel.connect(room)
+  channel
+}
+
+// A request that the browser isn't ready to grant goes on waiting, so a later one has to be let by.
+action resume(context: AudioContext) {
+  restart if running
+
+  await context.resume()
+}
