@@ -76,3 +76,11 @@ button.tinted:hover { filter: brightness(1.08) }
   /* The inspector is as tall as the score, and its list scrolls. */
   .workspace > aside { contain: size }
 }
+
+.menu-heading {
+  margin: 4px 0;
+  padding: 8px 8px 0;
+  border-top: 1px solid var(--line);
+  color: var(--muted-foreground);
+  font-size: 12px;
+}

@@ -1,5 +1,6 @@
 import widgets/toasts
 import widgets/tooltips
+import ./links
 import ./sound/speaker { BrowserSpeaker, Speaker }
 import ./studio
 import ./views/inspector { Inspector }
@@ -12,6 +13,8 @@ with Speaker = BrowserSpeaker {}
 
 // Below this many pixels for a step, chord names wouldn't fit, so the score scrolls.
 const narrowest_step = 13
+
+task follow_link { links.open_linked_song() }
 
 view Page() {
   <main class="page dark tint-{studio.style.name}">

@@ -1,13 +1,19 @@
 // The song that's open, what's chosen in it, and the chords that follow from it.
+import storage
 import extra/undo { History }
 import ./harmony/bill { Setting }
 import ./harmony/cost { Taste }
 import ./harmony/harmonizer { Harmonizer }
 import ./harmony/preferences { Style }
 import ./music/chord { Chord }
+import ./shelf { Shelf }
 import ./song { HalfBarIndex, Song, Tempo }
+import ./song_code
 
-pub var song = Song.of_sample(:auld_lang_syne)
+live saved = storage.slot("songs", Shelf {}, on.outside_change: follow_other_tab())
+pub live earlier_songs = @saved.value.earlier_songs()
+
+pub var song: Song = song_code.decode(@saved.value.current) else Song.of_sample(:auld_lang_syne)
 pub var style = Style.plain
 pub var songs_opened = 0
 var is_sliding = false
@@ -46,12 +52,14 @@ pub fn change(make_change: fn(edit Song)) {
   if changed == @song { return }
   @history.record(@song)
   @song = changed
-  @is_sliding = false
+  finish_change()
 }
 
 pub fn toggle_pin(chord: Chord) { change(it => it.toggle_pin(@selected, chord)) }
 
 pub fn open(opened: Song) {
+  closed = @song
+  @saved.change(it => it.put_away(closed))
   change(it => it = opened)
   @last_selected = 0
   @songs_opened += 1
@@ -61,15 +69,29 @@ pub fn open(opened: Song) {
 pub fn slide_tempo(tempo: Tempo) {
   if not @is_sliding { @history.record(@song) }
   @song.tempo = tempo
+  finish_change()
   @is_sliding = true
 }
 
 pub fn undo_change() {
   @history.undo(edit @song)
-  @is_sliding = false
+  finish_change()
 }
 
 pub fn redo_change() {
   @history.redo(edit @song)
+  finish_change()
+}
+
+fn finish_change() {
+  @is_sliding = false
+  code = song_code.encode(@song)
+  @saved.change(it => it.current = copy code)
+}
+
+// Undo would now erase the other tab's work, so the history is dropped.
+fn follow_other_tab() {
+  @song = song_code.decode(@saved.value.current) else return
+  @history.clear()
   @is_sliding = false
 }

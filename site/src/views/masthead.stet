@@ -1,7 +1,9 @@
 // The title, and the buttons that act on the whole song.
 import icons { Icon }
 import widgets/menus
+import ../links
 import ../music/samples { Sample }
+import ../shelf
 import ../song { Song }
 import ../studio
 import ./parts { IconButton }
@@ -26,6 +28,7 @@ pub view Masthead() {
         disabled={not studio.can_redo}
         on.click={studio.redo_change()}
       />
+      <IconButton label="Copy a link" icon={icons.link} on.click={links.copy_link()}/>
     </div>
   </header>
 }
@@ -35,6 +38,10 @@ view TuneMenu() {
     view label() { <Icon name={icons.list_music}/> "Tunes" }
     for sample in Sample.all {
       <menus.MenuItem on.click={studio.open(Song.of_sample(sample))}>{sample.title}</menus.MenuItem>
+    }
+    if not studio.earlier_songs.is_empty() { <p class="menu-heading">"Your earlier tunes"</p> }
+    for index, song in studio.earlier_songs key index {
+      <menus.MenuItem on.click={studio.open(song)}>{shelf.describe(song)}</menus.MenuItem>
     }
   </menus.Menu>
 }

@@ -1,0 +1,34 @@
+// What the browser keeps: the song that's open, and the person's earlier ones.
+import json { Json }
+import ./music/samples { Sample }
+import ./music/spelling { name_in_key }
+import ./song { Song }
+import ./song_code { decode, encode }
+
+const max_earlier = 20
+
+// Each song is kept as its code, and the newest is first.
+pub data Shelf { current: Text = "", earlier: List<Text> = [] }
+pub Shelf is Json
+
+// Keeps a song that's being closed, unless there's nothing of the person's own in it.
+pub fn Shelf.put_away(edit self, song: Song) {
+  if song.melody.notes.is_empty() or Sample.all.any(sample => Song.of_sample(sample) == song) {
+    return
+  }
+
+  code = encode(song)
+  @earlier.retain(other => other != code)
+  @earlier.insert(0, code)
+  @earlier.truncate(max_earlier)
+}
+
+pub fn Shelf.earlier_songs(self) -> List<Song> { @earlier.filter_map(code => decode(code)) }
+
+// Songs have no titles, so one is known by how it begins.
+pub fn describe(song: Song) -> Text {
+  notes = song.melody.notes
+  names = notes[..min(notes.size, 6)].map(note => name_in_key(song.key(), note.pitch).text())
+  pins = if song.pin_count() > 0 { ", {song.pin_count().with_noun("pin", "pins")}" } else { "" }
+  "{names.join(" ")} · {song.bars.with_noun("bar", "bars")}{pins}"
+}
