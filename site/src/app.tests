@@ -26,3 +26,14 @@ test "the roll marks the notes that are in the chosen version's chords" {
   tab.click("Adventurous")
   expect read_all(tab, ".note:not(.belongs)") == "C"
 }
+
+test "the download is the chosen version" {
+  tab = open_twinkle()
+  tab.click("Wistful")
+  tab.click("Download as MIDI")
+  file = tab.downloads()[0]
+  expect file.name == "melody-wistful.mid" and file.body.starts_with("MThd")
+
+  // The bass strikes a D, which it never does in the plain version.
+  expect file.body.contains([0x92, 50])
+}

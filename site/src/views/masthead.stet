@@ -1,10 +1,13 @@
 // The title, and the buttons that act on the whole song.
+import browser
 import icons { Icon }
 import widgets/menus
 import ../links
 import ../music/samples { Sample }
+import ../player
 import ../shelf
 import ../song { Song }
+import ../sound/midi
 import ../studio
 import ./parts { IconButton }
 import ./transport { Transport }
@@ -29,8 +32,14 @@ pub view Masthead() {
         on.click={studio.redo_change()}
       />
       <IconButton label="Copy a link" icon={icons.link} on.click={links.copy_link()}/>
+      <IconButton label="Download as MIDI" icon={icons.download} on.click={download_midi()}/>
     </div>
   </header>
+}
+
+fn download_midi() {
+  bytes = midi.write(player.sounds, studio.song.tempo)
+  Files.download(File([bytes], "melody-{studio.style.name}.mid", type: "audio/midi"))
 }
 
 view TuneMenu() {

@@ -1,0 +1,80 @@
+// Writes an arrangement as a standard MIDI file, with a track for each voice.
+import ./arrangement { Sound, Voice }
+
+const ticks_per_step = 48
+const ticks_per_beat = 2 * ticks_per_step
+
+const note_off = 0x80
+const note_on = 0x90
+
+// These are kinds of meta event.
+const track_name = 0x03
+const end_of_track = 0x2f
+const set_tempo = 0x51
+
+pub fn write(sounds: [Sound], tempo: Int) -> List<u8> {
+  var header = List<u8>()
+  header.put_be16(1)  // In format 1, the tracks play together.
+  header.put_be16(u16(1 + Voice.all.size))
+  header.put_be16(ticks_per_beat)
+
+  var file = chunk("MThd", header) + tempo_track(tempo)
+  for voice in Voice.all {
+    file.append(voice_track(voice, sounds.filter(sound => sound.voice == voice)))
+  }
+
+  file
+}
+
+fn tempo_track(tempo: Int) -> List<u8> {
+  var microseconds_a_beat = List<u8>()
+  microseconds_a_beat.put_be32(u32(60_000_000 / tempo))
+  track(meta_event(set_tempo, microseconds_a_beat[1..]))
+}
+
+data NoteEvent { step: Int, kind: Int, pitch: Int }
+
+fn voice_track(voice: Voice, sounds: [Sound]) -> List<u8> {
+  var events = List<NoteEvent>()
+  for sound in sounds {
+    events.push(NoteEvent { step: sound.start, kind: note_on, pitch: sound.pitch })
+    events.push(NoteEvent { step: sound.start + sound.length, kind: note_off, pitch: sound.pitch })
+  }
+
+  // Notes end before others begin, or a repeated note would be cut off as it started.
+  events.sort_by(event => (event.step, event.kind))
+
+  velocity: u8 = if voice is :lead { 100 } else { 68 }
+  var bytes = meta_event(track_name, voice.name), last_step = 0
+  for event in events {
+    bytes.append(variable_length((event.step - last_step) * ticks_per_step))
+    bytes.extend([u8(event.kind + Int(voice)), u8(event.pitch), velocity])
+    last_step = event.step
+  }
+
+  track(bytes)
+}
+
+fn track(events: [u8]) -> List<u8> {
+  chunk("MTrk", concat([events, meta_event(end_of_track, [])]))
+}
+
+fn meta_event(kind: u8, body: [u8]) -> List<u8> { concat([[0, 0xff, kind, u8(body.size)], body]) }
+
+fn chunk(name: Str, body: [u8]) -> List<u8> {
+  var bytes = concat([name])
+  bytes.put_be32(u32(body.size))
+  bytes.extend(body)
+  bytes
+}
+
+// Seven bits go in each byte, highest first, and the top bit says that another byte follows.
+fn variable_length(number: Int) -> List<u8> {
+  var bytes: List<u8> = [u8(number % 128)], rest = number / 128
+  while rest > 0 {
+    bytes.insert(0, u8(128 + rest % 128))
+    rest /= 128
+  }
+
+  bytes
+}

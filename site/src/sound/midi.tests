@@ -1,0 +1,21 @@
+import codec
+
+// These are examples from the MIDI file specification.
+expect [0, 0x7f, 0x80, 0x2000, 0x4000].map(n => codec.hex(variable_length(n)))
+  == ["00", "7f", "8100", "c000", "818000"]
+
+test "a repeated note over a bass note is written byte for byte" {
+  sounds = [
+    Sound { voice: :lead, pitch: 60, start: 2, length: 1 },
+    Sound { voice: :lead, pitch: 60, start: 1, length: 1 },
+    Sound { voice: :bass, pitch: 48, start: 0, length: 4 },
+  ]
+  expected = """
+    4d546864 00000006 0001 0004 0060
+    4d54726b 0000000b 00ff510307a120 00ff2f00
+    4d54726b 0000001c 00ff03046c656164 30903c64 30803c64 00903c64 30803c64 00ff2f00
+    4d54726b 0000000c 00ff03046b657973 00ff2f00
+    4d54726b 00000015 00ff030462617373 00923044 8140823044 00ff2f00
+    """
+  expect codec.hex(write(sounds, 120)) == expected.words().list().join("")
+}
