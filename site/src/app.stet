@@ -1,5 +1,6 @@
 import widgets/toasts
 import widgets/tooltips
+import ./commands
 import ./links
 import ./sound/speaker { BrowserSpeaker, Speaker }
 import ./studio
@@ -17,7 +18,7 @@ const narrowest_step = 13
 task follow_link { links.open_linked_song() }
 
 view Page() {
-  <main class="page dark tint-{studio.style.name}">
+  <main class="page dark tint-{studio.style.name}" on.keydown={commands.press(event)}>
     <Masthead/>
     <div class="workspace"><Score/><Inspector/></div>
     <toasts.ToastList/>

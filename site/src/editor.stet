@@ -1,4 +1,4 @@
-// The state of the piano roll: where the pointer is, and what it's in the middle of.
+// The state of the piano roll: where its cursor is, and what the pointer is in the middle of.
 import ./gesture { Gesture, Grip, Spot }
 import ./music/melody { Length, Melody, Note }
 import ./player
@@ -16,7 +16,7 @@ const drag_threshold = 4.0
 data Press { gesture: Gesture, pointer: Int, x: F64, y: F64, is_drag: Bool = false }
 
 pub var note_value = NoteValue.quarter
-var cursor: Spot? = none
+pub var cursor: Spot? = none
 var press: Press? = none
 
 // What a press at the cursor would begin. The loop may have been shortened under the cursor.
@@ -27,6 +27,8 @@ live aimed: Gesture? = if @cursor is some(spot) and spot.step < studio.song.step
 }
 
 pub live grip: Grip = @press?.gesture.grip else @aimed?.grip else :nothing
+
+pub live aimed_note: Note? = @aimed?.note
 
 // The note that a click would add.
 pub live ghost: Note? = if @press is none { @aimed?.outcome(studio.song.steps()) } else { none }
@@ -84,3 +86,48 @@ pub fn pointer_up(event: PointerEvent) {
 pub fn cancel_press() { @press = none }
 
 pub fn hide_cursor() { @cursor = none }
+
+table direction_of(key: Str) -> (Int, Int)? {
+  "ArrowLeft"  => (-1, 0)
+  "ArrowRight" => (1, 0)
+  "ArrowUp"    => (0, 1)
+  "ArrowDown"  => (0, -1)
+  else         => none
+}
+
+const middle_c = Spot { step: 0, pitch: 60 }
+
+// Keys make the same gestures that the pointer does.
+pub fn key_down(event: KeyEvent) {
+  if @press is not none or event.ctrl or event.alt or event.meta { return }
+  spot = (@cursor else middle_c).moved(0, 0, studio.song.steps())
+  if event.key == "Enter" {
+    enter_note(spot)
+  } else {
+    (along, up) = direction_of(event.key) else return
+    @cursor = spot.moved(along, up, studio.song.steps())
+    if event.shift { reshape_note(spot, along, up) }
+  }
+
+  event.prevent_default()
+}
+
+// Adds or removes a note. The cursor goes on past a new one, ready for the next.
+fn enter_note(spot: Spot) {
+  gesture = Gesture.begin(studio.song, spot, @note_value.steps)
+  studio.change(song => gesture.apply(edit song))
+  if gesture.grip != :nothing { return }
+  player.try_pitch(spot.pitch)
+  @cursor = spot.moved(gesture.note.length, 0, studio.song.steps())
+}
+
+// Pulls a note's tail along, or the whole note up, by a drag from its last step.
+fn reshape_note(spot: Spot, along: Int, up: Int) {
+  found = Gesture.begin(studio.song, spot, @note_value.steps)
+  if found.grip is :nothing { return }
+  from = Spot { step: found.note.end() - 1, pitch: spot.pitch, is_near_end: along != 0 }
+  var gesture = Gesture.begin(studio.song, from, @note_value.steps)
+  gesture.drag_to(from.moved(along, up, studio.song.steps()))
+  studio.change(song => gesture.apply(edit song))
+  player.try_pitch(gesture.pitch())
+}

@@ -15,10 +15,18 @@ pub fn Spot.at(across: F64, down: F64, steps: Length) -> Spot {
   Spot { step, pitch: highest_pitch - row, is_near_end: position - F64(step) > 0.6 }
 }
 
+// The spot that's this far along and up, or as near to it as a loop of this many steps allows.
+pub fn Spot.moved(self, along: Int, up: Int, steps: Length) -> Spot {
+  Spot {
+    step: (@step + along).clamp(0, steps - 1),
+    pitch: (@pitch + up).clamp(lowest_pitch, highest_pitch),
+  }
+}
+
 pub type Grip = nothing | body | tail
 
 // `note` is the one that was pressed, or if there was none, the one that a click would add.
-pub type Gesture { pub readonly grip: Grip, note: Note, from: Spot, to: Spot? = none }
+pub type Gesture { pub readonly grip: Grip, pub readonly note: Note, from: Spot, to: Spot? = none }
 
 pub fn Gesture.begin(song: Song, at: Spot, usual_length: Length) -> Gesture {
   if song.heard().note_at(at.step) is some(note) and note.pitch == at.pitch {

@@ -1,5 +1,6 @@
 // The panel that explains the selected chord, and pins it.
 import icons { Icon }
+import ../commands { step_to_chord }
 import ../harmony/bill { Setting }
 import ../harmony/cost { Item, points }
 import ../music/chord { Chord }
@@ -21,12 +22,8 @@ pub view Inspector() {
 view Position() {
   <div class="position">
     <h2>{half_bar_name(studio.selected)}</h2>
-    <IconButton
-      label="Previous chord"
-      icon={icons.chevron_left}
-      on.click={studio.select_neighbor(-1)}
-    />
-    <IconButton label="Next chord" icon={icons.chevron_right} on.click={studio.select_neighbor(1)}/>
+    <IconButton label="Previous chord" icon={icons.chevron_left} on.click={step_to_chord(-1)}/>
+    <IconButton label="Next chord" icon={icons.chevron_right} on.click={step_to_chord(1)}/>
   </div>
 }
 

@@ -108,3 +108,4 @@
 @keyframes glide { to { width: var(--step) } }
 
 .note.sounding { box-shadow: 0 0 14px 2px var(--tint); filter: brightness(1.25) }
+.note.aimed { box-shadow: 0 -1px #fff, 0 1px #fff; filter: brightness(1.15) }

@@ -1,7 +1,7 @@
 // The piano roll: the melody, drawn over the notes of the chosen version's chords.
 import ../editor
 import ../music/chord { Chord, pitch_class }
-import ../music/melody { Melody, highest_pitch, lowest_pitch, steps_per_half_bar }
+import ../music/melody { Melody, highest_pitch, lowest_pitch, steps_per_bar, steps_per_half_bar }
 import ../music/pieces { pieces_over }
 import ../music/spelling { name_in_key }
 import ../player
@@ -20,7 +20,11 @@ pub view Roll() {
     <Keyboard/>
     <div
       class="roll grip-{editor.grip.name}"
+      role="application"
+      tabindex="0"
+      aria-label="Piano roll. The arrow keys move, and Enter adds or removes a note."
       style.--steps={studio.song.steps()}
+      on.keydown={editor.key_down(event)}
       on.pointerdown={editor.pointer_down(event)}
       on.pointermove={editor.pointer_move(event)}
       on.pointerup={editor.pointer_up(event)}
@@ -33,25 +37,8 @@ pub view Roll() {
       for index, chord in studio.chords key index {
         <Column index={index} chord={chord} melody={editor.shown_melody}/>
       }
-      <div class="selection" style.--start={studio.selected * steps_per_half_bar}></div>
-      if player.playhead is some(step) and step < studio.song.steps() {
-        <div
-          class="playhead"
-          key={step}
-          style.--start={step}
-          style.--seconds={player.step_seconds}
-        ></div>
-      }
-      if editor.ghost is some(note) {
-        <div
-          class="preview"
-          style.--row={row_of(note.pitch)}
-          style.--start={note.start}
-          style.--length={note.length}
-        >
-          {name_in_key(studio.key, note.pitch).text()}
-        </div>
-      }
+      <Markers/>
+      <Cursor/>
       if editor.shown_melody.notes.is_empty() {
         <p class="invitation">"Click your tune in here, and the chords will follow."</p>
       }
@@ -86,6 +73,7 @@ view Column(index: Size, chord: Chord, melody: Melody) {
       class="note"
       class.belongs={piece.belongs}
       class.sounding={player.playhead is some(step) and piece.whole.covers(step)}
+      class.aimed={editor.aimed_note == piece.whole}
       class.tied-back={piece.part.start > piece.whole.start}
       class.tied-on={piece.part.end() < piece.whole.end()}
       style.--row={row_of(piece.part.pitch)}
@@ -95,4 +83,37 @@ view Column(index: Size, chord: Chord, melody: Melody) {
       {piece.name.text()}
     </div>
   }
+}
+
+view Markers() {
+  <div class="selection" style.--start={studio.selected * steps_per_half_bar}></div>
+  if player.playhead is some(step) and step < studio.song.steps() {
+    <div
+      class="playhead"
+      key={step}
+      style.--start={step}
+      style.--seconds={player.step_seconds}
+    ></div>
+  }
+}
+
+// The note that a click would add, and the cursor's place for a screen reader.
+view Cursor() {
+  if editor.ghost is some(note) {
+    <div
+      class="preview"
+      style.--row={row_of(note.pitch)}
+      style.--start={note.start}
+      style.--length={note.length}
+    >
+      {name_in_key(studio.key, note.pitch).text()}
+    </div>
+  }
+  <span id="cursor" class="sr-only" aria-live="polite">
+    if editor.cursor is some(spot) {
+      "{name_in_key(studio.key, spot.pitch).text()}, bar {spot.step / steps_per_bar + 1}, "
+      "eighth {spot.step % steps_per_bar + 1}"
+      if editor.grip != :nothing { ", on a note" }
+    }
+  </span>
 }

@@ -37,6 +37,7 @@ pub view Transport() {
         role="switch"
         checked={player.takes_turns}
         on.change={player.set_takes_turns(checked)}
+        on.keydown.space={event.stop_propagation()}
       />
       "All three in turn"
     </label>

@@ -1,0 +1,43 @@
+// The keyboard shortcuts that work anywhere on the page.
+import widgets/shortcuts { Command }
+import ./editor
+import ./harmony/preferences { Style }
+import ./player
+import ./studio
+
+pub type Action = play | choose(Style) | step(Int) | pin | undo | redo
+
+pub const commands: List<Command<Action>> = [
+  Command { id: :play, label: "Play or stop", keys: "space" },
+  Command { id: :choose(:plain), label: "Plain version", keys: "1" },
+  Command { id: :choose(:wistful), label: "Wistful version", keys: "2" },
+  Command { id: :choose(:adventurous), label: "Adventurous version", keys: "3" },
+  Command { id: :step(-1), label: "Previous chord", keys: "," },
+  Command { id: :step(1), label: "Next chord", keys: "." },
+  Command { id: :pin, label: "Pin or unpin the chord", keys: "p" },
+  Command { id: :undo, label: "Undo", keys: "mod+z" },
+  Command { id: :redo, label: "Redo", keys: "mod+shift+z" },
+]
+
+var listener = shortcuts.Listener()
+
+pub fn press(event: KeyEvent) {
+  if event.key == "Escape" { editor.cancel_press() }
+  if @listener.press(event, commands) is some(chosen) { run(chosen) }
+}
+
+fn run(chosen: Action) {
+  match chosen {
+    :play => player.toggle()
+    :choose(style) => studio.choose_style(style)
+    :step(offset) => step_to_chord(offset)
+    :pin => studio.toggle_pin(studio.selected_chord)
+    :undo => studio.undo_change()
+    :redo => studio.redo_change()
+  }
+}
+
+pub fn step_to_chord(offset: Int) {
+  studio.select_neighbor(offset)
+  player.try_chord(studio.selected_chord)
+}

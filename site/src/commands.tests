@@ -1,0 +1,41 @@
+import test_tabs { css }
+import ./page_helpers { click_roll, measure, open_empty, open_twinkle, point, read_all }
+
+with test_tabs
+
+test "keys choose a version, step to a chord and pin it" {
+  tab = open_twinkle()
+  for key in ["3", ".", ".", ",", "p"] { tab.press(key) }
+  expect read_all(tab, ".pinned .symbol") == "D7 D7 D7"
+  tab.press("ctrl+z")
+  expect tab.count(css(".pinned")) == 0
+}
+
+test "space plays, and doesn't press the last button again" {
+  tab = open_twinkle()
+  tab.click("Add a bar")
+  tab.press("space")
+  expect tab.is_visible("Stop") and tab.is_visible("5 bars")
+  tab.press_in("All three in turn", "space")
+  expect tab.is_checked("All three in turn") and tab.is_visible("Stop")
+}
+
+test "a tune can be entered and changed without a pointer" {
+  tab = open_empty()
+  tab.focus(css(".roll"))
+  for key in ["up", "enter", "up", "enter", "left", "shift+up", "shift+left"] { tab.press(key) }
+  expect measure(tab, ".note") == [(0, 2, 61), (2, 1, 63)]
+  expect tab.has_text(css("#cursor"), "bar 1, eighth 3, on a note")
+}
+
+test "Escape or Undo in the middle of a drag ends it" {
+  tab = open_empty()
+  click_roll(tab, 0.5, 60)
+  tab.click("Pin")
+  point(tab, 0.5, 60)
+  tab.pointer_down()
+  point(tab, 8.5, 64)
+  tab.press(each("escape", "ctrl+z"))
+  tab.pointer_up()
+  expect measure(tab, ".note") == [(0, 2, 60)]
+}
