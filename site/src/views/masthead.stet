@@ -9,10 +9,13 @@ import ../shelf
 import ../song { Song }
 import ../sound/midi
 import ../studio
+import ./help { Help }
 import ./parts { IconButton }
 import ./transport { Transport }
 
 pub view Masthead() {
+  var shows_help = false
+
   <header class="masthead">
     <h1>"Chords for " <em>"Your"</em> " Melody"</h1>
     <Transport/>
@@ -33,8 +36,10 @@ pub view Masthead() {
       />
       <IconButton label="Copy a link" icon={icons.link} on.click={links.copy_link()}/>
       <IconButton label="Download as MIDI" icon={icons.download} on.click={download_midi()}/>
+      <IconButton label="How the chords are chosen" icon={icons.circle_help} on.click={@shows_help = true}/>
     </div>
   </header>
+  if @shows_help { <Help on.close={@shows_help = false}/> }
 }
 
 fn download_midi() {

@@ -1,0 +1,56 @@
+// The dialog that states each version's preferences, and lists the keys.
+import extra/data_table
+import fields
+import icons
+import widgets/dialog
+import widgets/shortcuts
+import ../commands
+import ../harmony/preferences { Charge, Style, Topic }
+import ../music/chord { chord_count }
+import ./parts { IconButton }
+
+pub view Help(on.close) {
+  <dialog.Dialog class="help" aria-label="How the chords are chosen" on.close={on.close()}>
+    <div class="top">
+      <h2 tabindex="-1" autofocus>"How the chords are chosen"</h2>
+      <IconButton label="Close" icon={icons.x} on.click={on.close()}/>
+    </div>
+    <p>
+      "Each half bar gets one of {chord_count} chords. A chord costs points for how it holds the "
+      "melody, for what it is, and for how it follows the one before. The first chord follows the "
+      "last, since the tune loops."
+    </p>
+    <p>
+      "Each version has its own prices, and shows the loop with the lowest total that keeps your "
+      "pins. A pin holds in all three."
+    </p>
+    <Prices topic={:melody}/>
+    <p class="muted">
+      "Those are for each eighth note that sounds. The first in a half bar counts four times, and "
+      "the third counts twice."
+    </p>
+    <Prices topic={:chord}/>
+    <Prices topic={:motion}/>
+    <h3>"Keys"</h3>
+    <shortcuts.Sheet commands={commands.commands}/>
+    <p>
+      "In the piano roll, the arrows move a cursor, and Enter adds or removes a note. With Shift, "
+      "they raise, lower, stretch or shrink the note under it."
+    </p>
+  </dialog.Dialog>
+}
+
+pub data PriceRow { label: Text, plain: Int, wistful: Int, adventurous: Int }
+pub PriceRow is fields.Fields
+
+fn price_row(charge: Charge) -> PriceRow {
+  PriceRow { label: charge.label, plain: charge.price(:plain), wistful: charge.price(:wistful), adventurous: charge.price(:adventurous) }
+}
+
+view Prices(topic: Topic) {
+  live rows = Charge.all.filter(charge => charge.topic == topic).map(price_row)
+  live columns = [data_table.column("label", topic.title, cell_class: "wrap")] + Style.all.map(style => data_table.column(style.name, style.title))
+  live table = data_table.table(@rows, row => row.label, @columns)
+
+  <data_table.Table table={@table} label={topic.title} class="prices" cards={false}/>
+}
