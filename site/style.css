@@ -23,9 +23,8 @@ body { background: #0e0d14 }
   align-content: start;
   gap: 12px;
   min-height: 100dvh;
-  padding: 14px max(16px, 50vw - 860px) 20px;
+  padding: 14px max(16px, 50vw - 860px) 12px;
   background: radial-gradient(70rem 22rem at 15% 0, color-mix(in srgb, var(--tint) 13%, transparent), transparent);
-  accent-color: var(--tint);
 }
 
 .masthead {
@@ -48,7 +47,12 @@ body { background: #0e0d14 }
 }
 
 .score { --gutter: 38px; margin: 6px 12px 10px; overflow-x: auto; scrollbar-width: thin }
-.sheet { position: relative }
+
+/* Chord names wouldn't fit under smaller cells, so a long score scrolls. A finger needs more room. */
+.sheet { --smallest-cell: 13px; min-width: calc(var(--gutter) + var(--steps) * var(--smallest-cell)) }
+@media (pointer: coarse) {
+  .sheet { --smallest-cell: 18px }
+}
 
 .toolbar { display: flex; flex-wrap: wrap; align-items: center; gap: 8px 20px }
 

@@ -12,9 +12,6 @@ import ./views/tools { Legend, Tools }
 
 with Speaker = BrowserSpeaker {}
 
-// Below this many pixels for a step, chord names wouldn't fit, so the score scrolls.
-const narrowest_step = 13
-
 task follow_link { links.open_linked_song() }
 
 view Page() {
@@ -30,7 +27,7 @@ view Score() {
   <section class="panel" aria-label="Melody and chords">
     <Tools/>
     <div class="score">
-      <div class="sheet" style.min-width="{(studio.song.steps() + 3) * narrowest_step}px">
+      <div class="sheet" style.--steps={studio.song.steps()}>
         <Roll/>
         <Lanes/>
       </div>

@@ -25,7 +25,7 @@ pub fn Shelf.put_away(edit self, song: Song) {
 
 pub fn Shelf.earlier_songs(self) -> List<Song> { @earlier.filter_map(code => decode(code)) }
 
-// Songs have no titles, so one is known by how it begins.
+// A person's songs have no titles, so one is known by how it begins.
 pub fn describe(song: Song) -> Text {
   notes = song.melody.notes
   names = notes[..min(notes.size, 6)].map(note => name_in_key(song.key(), note.pitch).text())

@@ -37,6 +37,10 @@ pub fn Song.of_sample(sample: Sample) -> Song {
   Song { melody, bars: steps.ceil_div(steps_per_bar), tempo: sample.tempo }
 }
 
+pub fn Song.title(self) -> Text {
+  Sample.all.first_where(sample => sample.melody() == @melody)?.title else "Your tune"
+}
+
 pub fn Song.steps(self) -> Length { @bars * steps_per_bar }
 
 pub fn Song.half_bar_count(self) -> Size { 2 * @bars }

@@ -1,7 +1,7 @@
 // The dialog that states each version's preferences, and lists the keys.
-import extra/data_table
 import fields
 import icons
+import extra/data_table
 import widgets/dialog
 import widgets/shortcuts
 import ../commands
@@ -44,12 +44,18 @@ pub data PriceRow { label: Text, plain: Int, wistful: Int, adventurous: Int }
 pub PriceRow is fields.Fields
 
 fn price_row(charge: Charge) -> PriceRow {
-  PriceRow { label: charge.label, plain: charge.price(:plain), wistful: charge.price(:wistful), adventurous: charge.price(:adventurous) }
+  PriceRow {
+    label: charge.label,
+    plain: charge.price(:plain),
+    wistful: charge.price(:wistful),
+    adventurous: charge.price(:adventurous),
+  }
 }
 
 view Prices(topic: Topic) {
   live rows = Charge.all.filter(charge => charge.topic == topic).map(price_row)
-  live columns = [data_table.column("label", topic.title, cell_class: "wrap")] + Style.all.map(style => data_table.column(style.name, style.title))
+  live columns = [data_table.column("label", topic.title, sortable: false, cell_class: "wrap")]
+    + Style.all.map(style => data_table.column(style.name, style.title, sortable: false))
   live table = data_table.table(@rows, row => row.label, @columns)
 
   <data_table.Table table={@table} label={topic.title} class="prices" cards={false}/>

@@ -3,6 +3,7 @@ import icons { Icon }
 import ../commands { step_to_chord }
 import ../harmony/bill { Setting }
 import ../harmony/cost { Item, points }
+import ../harmony/preferences { Charge }
 import ../music/chord { Chord }
 import ../music/spelling { chord_name, numeral, root_text, tone_names }
 import ../song { half_bar_name }
@@ -51,6 +52,7 @@ view Costs(setting: Setting, chord: Chord) {
   <dl class="bill">
     <Line title="Holding the melody" items={@bill.melody}>
       <MelodyChips notes={setting.half_bar.notes} chord={chord}/>
+      {reasons(@bill.melody.filter(item => item.points > 0))}
     </Line>
     <Line title="The chord itself" items={@bill.chord}>{reasons(@bill.chord)}</Line>
     <Line title="From {chord_name(studio.key, setting.before)}{@round_from}" items={@bill.arriving}>
@@ -69,4 +71,7 @@ view Line(title: Str, items: [Item], children: view()) {
   <div><dt>{title}<small>children()</small></dt><dd>"{points(items)}"</dd></div>
 }
 
-fn reasons(items: [Item]) -> Text { items.map(item => item.charge.label).join(" · ") }
+fn reasons(items: [Item]) -> Text {
+  charges = Charge.all.filter(charge => items.any(item => item.charge == charge))
+  charges.map(charge => charge.label).join(" · ")
+}

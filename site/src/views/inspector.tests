@@ -11,7 +11,7 @@ test "the inspector spells a chord and itemizes its cost" {
 
   // The A is on steps that weigh 2 and 1, at 4 points each.
   expect tab.texts(css(".bill > div")) == [
-    "Holding the melody G A 12",
+    "Holding the melody G A Melody is outside the chord 12",
     "The chord itself I, IV or V · Major triad 0",
     "From C Same chord, within the bar 0",
     "On to F Root falls a fifth 2",
@@ -69,7 +69,7 @@ test "a pin outlasts a new key and a shorter loop, until it's cleared" {
   expect tab.name_of(css(".chord[aria-current=true]")).starts_with("Bar 3, second half")
   tab.click("Add a bar")
   expect read_all(tab, ".pinned .symbol") == "B♭m6 B♭m6 B♭m6"
-  tab.click("Clear 1 pin")
+  tab.click("Clear the pins")
   expect tab.count(css(".pinned")) == 0
   tab.click("Undo")
   expect tab.count(css(".pinned")) == 3

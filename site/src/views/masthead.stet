@@ -22,21 +22,13 @@ pub view Masthead() {
     <div class="row">
       <button on.click={studio.open(Song {})}><Icon name={icons.pencil}/>"Write your own"</button>
       <TuneMenu/>
-      <IconButton
-        label="Undo"
-        icon={icons.undo_2}
-        disabled={not studio.can_undo}
-        on.click={studio.undo_change()}
-      />
-      <IconButton
-        label="Redo"
-        icon={icons.redo_2}
-        disabled={not studio.can_redo}
-        on.click={studio.redo_change()}
-      />
       <IconButton label="Copy a link" icon={icons.link} on.click={links.copy_link()}/>
       <IconButton label="Download as MIDI" icon={icons.download} on.click={download_midi()}/>
-      <IconButton label="How the chords are chosen" icon={icons.circle_help} on.click={@shows_help = true}/>
+      <IconButton
+        label="How the chords are chosen"
+        icon={icons.circle_help}
+        on.click={@shows_help = true}
+      />
     </div>
   </header>
   if @shows_help { <Help on.close={@shows_help = false}/> }

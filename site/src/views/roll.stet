@@ -23,7 +23,6 @@ pub view Roll() {
       role="application"
       tabindex="0"
       aria-label="Piano roll. The arrow keys move, and Enter adds or removes a note."
-      style.--steps={studio.song.steps()}
       on.keydown={editor.key_down(event)}
       on.pointerdown={editor.pointer_down(event)}
       on.pointermove={editor.pointer_move(event)}

@@ -1,34 +1,59 @@
 // The controls above the piano roll, and the hints below it.
-import icons { Icon }
+import icons
 import ../editor { NoteValue }
 import ../music/key { all_keys, estimate_key }
 import ../music/melody { max_bars }
 import ../music/spelling { key_name }
 import ../studio
+import ./parts { IconButton }
 
 pub view Tools() {
   <div class="toolbar">
+    <h2 class="wide-only">{studio.song.title()}</h2>
     <KeyPicker/>
     <BarStepper/>
-    <div class="control" role="group" aria-label="Length of new notes">
-      "New notes"
-      <div class="segmented">
-        for choice in NoteValue.all {
-          <button
-            aria-label={choice.label}
-            aria-pressed={editor.note_value == choice}
-            on.click={editor.choose_note_value(choice)}
-          >
-            {choice.symbol}
-          </button>
-        }
-      </div>
+    <NoteValuePicker/>
+    <Corrections/>
+  </div>
+}
+
+view NoteValuePicker() {
+  <div class="control" role="group" aria-label="Length of new notes">
+    "New notes"
+    <div class="segmented">
+      for choice in NoteValue.all {
+        <button
+          aria-label={choice.label}
+          aria-pressed={editor.note_value == choice}
+          on.click={editor.choose_note_value(choice)}
+        >
+          {choice.symbol}
+        </button>
+      }
     </div>
-    if studio.song.pin_count() > 0 {
-      <button class="ghost end" on.click={studio.change(song => song.clear_pins())}>
-        <Icon name={icons.pin_off}/>"Clear {studio.song.pin_count().with_noun("pin", "pins")}"
-      </button>
-    }
+  </div>
+}
+
+view Corrections() {
+  <div class="corrections">
+    <IconButton
+      label="Undo"
+      icon={icons.undo_2}
+      disabled={not studio.can_undo}
+      on.click={studio.undo_change()}
+    />
+    <IconButton
+      label="Redo"
+      icon={icons.redo_2}
+      disabled={not studio.can_redo}
+      on.click={studio.redo_change()}
+    />
+    <IconButton
+      label="Clear the pins"
+      icon={icons.pin_off}
+      disabled={studio.song.pin_count() == 0}
+      on.click={studio.change(song => song.clear_pins())}
+    />
   </div>
 }
 
@@ -49,23 +74,19 @@ view KeyPicker() {
 
 view BarStepper() {
   <div class="control stepper">
-    <button
-      class="icon ghost"
-      aria-label="Remove a bar"
+    <IconButton
+      label="Remove a bar"
+      icon={icons.minus}
       disabled={studio.song.bars == 1}
       on.click={studio.change(song => song.bars -= 1)}
-    >
-      <Icon name={icons.minus}/>
-    </button>
+    />
     <output>{studio.song.bars.with_noun("bar", "bars")}</output>
-    <button
-      class="icon ghost"
-      aria-label="Add a bar"
+    <IconButton
+      label="Add a bar"
+      icon={icons.plus}
       disabled={studio.song.bars == max_bars}
       on.click={studio.change(song => song.bars += 1)}
-    >
-      <Icon name={icons.plus}/>
-    </button>
+    />
   </div>
 }
 

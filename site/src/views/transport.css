@@ -1,7 +1,7 @@
-.transport { --primary: var(--tint); column-gap: 16px }
+.transport { column-gap: 16px }
 
 .play { width: 104px; min-height: 40px; border-radius: 20px; font-size: 15px }
 .play :global(svg) { fill: currentColor }
 
-input[type="range"] { width: 90px; accent-color: var(--tint) }
+input[type="range"] { width: 90px }
 .tempo { width: 4.2em; font-variant-numeric: tabular-nums }
