@@ -1,7 +1,10 @@
 import widgets/toasts
 import widgets/tooltips
 import ./commands
+import ./editor
 import ./links
+import ./player
+import ./scrolling
 import ./sound/speaker { BrowserSpeaker, Speaker }
 import ./studio
 import ./views/inspector { Inspector }
@@ -24,9 +27,22 @@ view Page() {
 }
 
 view Score() {
+  var last_step: Int? = none
+
+  // The score holds still under someone who's editing it.
+  task follow_playhead {
+    restart on player.playhead
+
+    if player.playhead is some(step) and not editor.is_in_use {
+      scrolling.follow_playhead(@last_step, step)
+    }
+
+    @last_step = player.playhead
+  }
+
   <section class="panel" aria-label="Melody and chords">
     <Tools/>
-    <div class="score">
+    <div id="score" class="score">
       <div class="sheet" style.--steps={studio.song.steps()}>
         <Roll/>
         <Lanes/>

@@ -2,7 +2,9 @@
 import widgets/shortcuts { Command }
 import ./editor
 import ./harmony/preferences { Style }
+import ./music/melody { steps_per_half_bar }
 import ./player
+import ./scrolling
 import ./studio
 
 pub type Action = play | choose(Style) | step(Int) | pin | undo | redo
@@ -39,5 +41,6 @@ fn run(chosen: Action) {
 
 pub fn step_to_chord(offset: Int) {
   studio.select_neighbor(offset)
+  scrolling.show_step(studio.selected * steps_per_half_bar)
   player.try_chord(studio.selected_chord)
 }

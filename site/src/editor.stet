@@ -2,6 +2,7 @@
 import ./gesture { Gesture, Grip, Spot }
 import ./music/melody { Length, Melody, Note }
 import ./player
+import ./scrolling
 import ./studio
 
 pub table NoteValue | steps: Length | label: Str      | symbol: Str {
@@ -18,6 +19,8 @@ data Press { gesture: Gesture, pointer: Int, x: F64, y: F64, is_drag: Bool = fal
 pub var note_value = NoteValue.quarter
 pub var cursor: Spot? = none
 var press: Press? = none
+
+pub live is_in_use = @cursor is not none or @press is not none
 
 // What a press at the cursor would begin. The loop may have been shortened under the cursor.
 live aimed: Gesture? = if @cursor is some(spot) and spot.step < studio.song.steps() {
@@ -109,6 +112,7 @@ pub fn key_down(event: KeyEvent) {
     if event.shift { reshape_note(spot, along, up) }
   }
 
+  if @cursor is some(cursor) { scrolling.show_step(cursor.step) }
   event.prevent_default()
 }
 

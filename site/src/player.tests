@@ -1,21 +1,6 @@
 import test_tabs { css, open_tab, wait }
-import ./page_helpers { click_roll, open_empty, open_twinkle, read_all, select_chord }
+import ./page_helpers { FakeSpeaker, click_roll, open_empty, open_twinkle, read_all, select_chord }
 import ./sound/arrangement { Voice }
-
-// Its clock moves on by one of the player's naps each time that it's read.
-shared type FakeSpeaker { time: F64 = 0.0 }
-
-FakeSpeaker is Speaker {
-  fn wake(self) -> Bool { true }
-
-  fn now(edit self) -> F64 {
-    @time += 0.025
-    @time
-  }
-
-  fn play(self, _tone: Tone) {}
-  fn hush(self) {}
-}
 
 with test_tabs, Speaker = FakeSpeaker {}
 

@@ -19,6 +19,7 @@ pub view Roll() {
   <div class="frame">
     <Keyboard/>
     <div
+      id="roll"
       class="roll grip-{editor.grip.name}"
       role="application"
       tabindex="0"
@@ -28,6 +29,7 @@ pub view Roll() {
       on.pointermove={editor.pointer_move(event)}
       on.pointerup={editor.pointer_up(event)}
       on.pointercancel={editor.cancel_press()}
+      on.blur={editor.hide_cursor()}
       on.pointerleave={editor.hide_cursor()}
     >
       for pitch in lowest_pitch..=highest_pitch {
