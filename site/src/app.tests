@@ -56,3 +56,8 @@ test "the page fits a phone, and a laptop shows eight bars at once" {
   tab.click("How the chords are chosen")
   expect not tab.overflows_horizontally(css(".prices"))
 }
+
+test "clicking and typing at random never breaks the page" {
+  set_time_limit(120s)
+  open_tab("/").run_random_steps(60)
+}

@@ -25,7 +25,10 @@ var listener = shortcuts.Listener()
 
 pub fn press(event: KeyEvent) {
   if event.key == "Escape" { editor.cancel_press() }
-  if @listener.press(event, commands) is some(chosen) { run(chosen) }
+  chosen = @listener.press(event, commands) else return
+
+  // A key that's held down would switch these on and off.
+  if not (event.repeat and chosen is :play | :pin) { run(chosen) }
 }
 
 fn run(chosen: Action) {

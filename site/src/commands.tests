@@ -39,3 +39,21 @@ test "Escape or Undo in the middle of a drag ends it" {
   tab.pointer_up()
   expect measure(tab, ".note") == [(0, 2, 60)]
 }
+
+test "the cursor stays on a note as it shrinks" {
+  tab = open_empty()
+  tab.click("Half notes")
+  tab.focus(css(".roll"))
+  for key in ["right", "enter", "left", "left", "left", "shift+left", "shift+left", "shift+left"] {
+    tab.press(key)
+  }
+
+  expect measure(tab, ".note.aimed") == [(1, 1, 60)]
+}
+
+test "a held key pins once" {
+  tab = open_twinkle()
+  tab.key_down("p")
+  tab.key_repeat("p")
+  expect tab.count(css(".pinned")) == 3
+}

@@ -64,7 +64,9 @@ pub fn pointer_down(event: PointerEvent) {
   if event.button != 0 or (@press is some(press) and press.pointer != event.id) { return }
   gesture = Gesture.begin(studio.song, spot_of(event), @note_value.steps)
   @press = Press { gesture, pointer: event.id, x: event.x, y: event.y }
-  player.try_pitch(spot_of(event).pitch)
+
+  // A finger may only mean to scroll, so its note is sounded when it lifts.
+  if not event.touch { player.try_pitch(spot_of(event).pitch) }
 }
 
 pub fn pointer_move(event: PointerEvent) {
@@ -83,6 +85,7 @@ pub fn pointer_up(event: PointerEvent) {
   held = @press else return
   if held.pointer != event.id { return }
   @press = none
+  if event.touch { player.try_pitch(held.gesture.pitch()) }
   studio.change(song => held.gesture.apply(edit song))
 }
 
@@ -134,4 +137,5 @@ fn reshape_note(spot: Spot, along: Int, up: Int) {
   gesture.drag_to(from.moved(along, up, studio.song.steps()))
   studio.change(song => gesture.apply(edit song))
   player.try_pitch(gesture.pitch())
+  @cursor = Spot { step: found.note.start, pitch: gesture.pitch() }
 }

@@ -70,3 +70,16 @@ test "choosing a key changes the chords and not the melody" {
   tab.type("Key", "F major (estimated)")
   expect chart(tab, "plain").starts_with("F ")
 }
+
+test "a second finger doesn't disturb the first" {
+  tab = open_empty()
+  click_roll(tab, 0.5, 60)
+  click_roll(tab, 16.5, 72)
+  (first, second, to) = (place(tab, 0.5, 60), place(tab, 16.5, 72), place(tab, 4.5, 67))
+  tab.finger_down(css(".roll"), first.0, first.1)
+  tab.finger_down(css(".roll"), second.0, second.1, finger: 2)
+  tab.finger_up(finger: 2)
+  tab.finger_move(css(".roll"), to.0, to.1)
+  tab.finger_up()
+  expect measure(tab, ".note") == [(4, 2, 67), (16, 2, 72)]
+}

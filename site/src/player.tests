@@ -88,3 +88,18 @@ test "a browser with no sound says so" {
   tab.click("Play")
   expect tab.is_visible("This browser can't make sound.") and tab.is_visible("Play")
 }
+
+test "a piano key sounds without adding a note" {
+  tab = open_empty()
+  tab.click(css(".keyboard div:nth-child(3)"))
+  expect pitches(:lead) == [79] and tab.count(css(".note")) == 0
+}
+
+test "the loop carries on when it's shortened to end before the playhead" {
+  tab = open_tab("/?tune=2.180.held...C4-8_G4-8")
+  tab.click("Play")
+  wait(2s)
+  tab.click("Remove a bar")
+  wait(500ms)
+  expect pitches(:lead) == [60, 67, 60]
+}

@@ -27,6 +27,7 @@
   font-size: 10px;
   line-height: var(--row-height);
 }
+.keyboard div:hover { cursor: pointer; filter: brightness(1.2) }
 .keyboard .black { background: linear-gradient(90deg, #26232f 72%, #d5d1dc 0); color: #d5d1dc }
 .keyboard .tonic { box-shadow: inset -5px 0 var(--tint); font-weight: 800 }
 

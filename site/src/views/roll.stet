@@ -51,7 +51,11 @@ view Keyboard() {
   <div class="keyboard" aria-hidden="true">
     for row in 0..=highest_pitch - lowest_pitch {
       pitch = highest_pitch - row
-      <div class.black={is_black_key(pitch)} class.tonic={studio.key.degree(pitch) == 0}>
+      <div
+        class.black={is_black_key(pitch)}
+        class.tonic={studio.key.degree(pitch) == 0}
+        on.pointerdown={player.try_pitch(pitch)}
+      >
         if studio.key.has_pitch(pitch) { {name_in_key(studio.key, pitch).text()} }
       </div>
     }
