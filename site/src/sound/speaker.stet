@@ -18,7 +18,7 @@ pub port Speaker {
 
 // A browser allows sound only after a click or a key press, so this is made for the first note.
 // Notes go into `channel`, which can be cut off and replaced.
-data Rig { context: AudioContext, room: GainNode, channel: GainNode }
+data Rig { context: AudioContext, room: AudioNode, channel: GainNode }
 
 var rig: Rig? = none
 
@@ -61,7 +61,7 @@ fn replace_channel() {
   }
 }
 
-fn open_channel(room: GainNode) -> GainNode {
+fn open_channel(room: AudioNode) -> GainNode {
   channel = GainNode(room.context)
   channel.connect(room)
   channel

@@ -9,9 +9,9 @@ import ./arrangement { Voice }
 data Instrument { volume: F64, ratio: F64, brightness: F64, attack: F64, decay: F64 }
 
 table instrument_for(voice: Voice) -> Instrument {
-  :lead => Instrument { volume: 0.3, ratio: 2.0, brightness: 2.4, attack: 0.012, decay: 1.6 }
-  :keys => Instrument { volume: 0.1, ratio: 1.0, brightness: 1.4, attack: 0.008, decay: 1.3 }
-  :bass => Instrument { volume: 0.2, ratio: 1.0, brightness: 1.6, attack: 0.012, decay: 1.1 }
+  :lead => Instrument { volume: 0.24, ratio: 2.0, brightness: 2.4, attack: 0.012, decay: 1.6 }
+  :keys => Instrument { volume: 0.09, ratio: 1.0, brightness: 1.4, attack: 0.008, decay: 1.3 }
+  :bass => Instrument { volume: 0.18, ratio: 1.0, brightness: 1.6, attack: 0.012, decay: 1.1 }
 }
 
 const release_seconds = 0.05
@@ -47,8 +47,9 @@ fn envelope(context: BaseAudioContext, instrument: Instrument, start: F64, end: 
 }
 
 // Returns a node that leads to the speakers, through some reverberation and a limiter.
-pub fn build_room(context: BaseAudioContext) -> GainNode {
-  entrance = GainNode(context, gain: 0.8)
+pub fn build_room(context: BaseAudioContext) -> AudioNode {
+  // A wave that's wobbled at its own frequency drifts off center, which would thump.
+  entrance = BiquadFilterNode(context, type: :highpass, frequency: 50)
   limiter = DynamicsCompressorNode(context, threshold: -6, knee: 4, ratio: 12)
   echoes = ConvolverNode(context, buffer: fading_noise(context))
   entrance.connect(limiter).connect(context.destination)
