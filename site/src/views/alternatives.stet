@@ -20,9 +20,9 @@ pub view Alternatives() {
   })
 
   live columns = [
-    data_table.column("name", "Chord", width: 98, also_shows: ["typed_name"]),
+    data_table.column("name", "Chord", width: 86, also_shows: ["typed_name"]),
     data_table.column("melody", "Melody", width: 94, has_data: false),
-    data_table.column("cost", "Cost", width: 58, searchable: false),
+    data_table.column("cost", "Cost", width: 54, searchable: false),
     data_table.actions_column("Pin in its place", width: 48),
   ]
   live table =

@@ -21,4 +21,5 @@
 .bill dt { margin: 0; color: inherit; font: inherit }
 .bill dd { margin: 0; font-variant-numeric: tabular-nums }
 .bill small { display: block; margin-top: 1px; color: var(--muted-foreground); font-size: 11.5px }
+.bill :global(.chips) { margin-bottom: 2px }
 .total { color: var(--tint); font-weight: 600 }

@@ -49,7 +49,7 @@
   padding: 0;
   background: color-mix(in srgb, var(--tint) var(--wash), var(--panel));
   color: color-mix(in srgb, var(--tint) 50%, #bbb);
-  font-size: 16px;
+  container-type: inline-size;
   line-height: 19px;
   text-align: center;
   outline-offset: -2px;
@@ -61,6 +61,7 @@
 .chosen .chord { --wash: 22%; color: #fff }
 .lane .chord:hover { --wash: 36% }
 
+.chord :global(.symbol) { font-size: min(18px, 29cqw) }
 .numeral { font-size: 10px; line-height: 13px; opacity: 0.8; white-space: nowrap }
 
 .flash { position: absolute; inset: 0; border-radius: inherit; background: var(--tint); opacity: 0 }
@@ -71,5 +72,16 @@
 
 .lane .chord.pinned { background: var(--tint); color: var(--ink) }
 .chord[aria-current="true"] { box-shadow: inset 0 0 0 2px #fff }
-.pin { position: absolute; bottom: 4px; left: 3px; width: 10px; height: 10px; fill: currentColor }
 .lane.chosen .chord.sounding { background: color-mix(in srgb, var(--tint) 55%, #fff); color: var(--ink) }
+
+.pin {
+  position: absolute;
+  top: -7px;
+  right: 0;
+  width: 15px;
+  height: 15px;
+  padding: 2px;
+  border-radius: 50%;
+  background: #fff;
+  fill: currentColor;
+}

@@ -76,6 +76,7 @@
   transition: background-color 0.25s;
 }
 .note.belongs { border-color: #0008; background: var(--tint); color: var(--ink) }
+.note.short { padding: 0; font-size: 9px; letter-spacing: -0.6px; text-align: center }
 .note.tied-back { border-left: 0; border-start-start-radius: 0; border-end-start-radius: 0 }
 .note.tied-on { border-right: 0; border-start-end-radius: 0; border-end-end-radius: 0 }
 

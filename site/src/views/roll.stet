@@ -79,6 +79,7 @@ view Column(index: Size, chord: Chord, melody: Melody) {
       class.belongs={piece.belongs}
       class.sounding={player.playhead is some(step) and piece.whole.covers(step)}
       class.aimed={editor.aimed_note == piece.whole}
+      class.short={piece.part.length == 1}
       class.tied-back={piece.part.start > piece.whole.start}
       class.tied-on={piece.part.end() < piece.whole.end()}
       style.--row={row_of(piece.part.pitch)}
