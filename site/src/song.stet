@@ -1,6 +1,6 @@
 // All that a person has entered. Its chords aren't kept here, since they're worked out from this.
 import ./harmony/cost { HalfBar, half_bars }
-import ./harmony/harmonizer { Harmonizer, Version }
+import ./harmony/harmonizer { Harmonizer, Version, keeps_pins, loop_cost }
 import ./music/chord { Chord }
 import ./music/key { Key, estimate_key }
 import ./music/melody { Length, Melody, max_bars, steps_per_bar }
@@ -73,6 +73,14 @@ pub fn Song.version(self, harmonizer: Harmonizer) -> Version {
   // There's a chord for each half bar, and each pinned chord is in its place.
   claim result.chords.size == 2 * @bars
   claim every i, chord in result.chords { @pins[i] is none or @pins[i] == chord }
+
+  // No other chords that keep the pins cost less.
+  claim result.cost == loop_cost(harmonizer.taste, @half_bars(), result.chords, 0)
+  claim every other: List<Chord> {
+    if keeps_pins(@pins[..2 * @bars], other) {
+      result.cost <= loop_cost(harmonizer.taste, @half_bars(), other, 0)
+    }
+  }
 
   harmonizer.harmonize(@half_bars(), @pins[..@half_bar_count()])
 }

@@ -22,6 +22,12 @@ pub fn Note.covers(self, step: Int) -> Bool { @start <= step < @end() }
 
 // The part of the note that sounds from step `from` up to step `to`, if there is one.
 pub fn Note.within(self, from: Int, to: Int) -> Note? {
+  claim every step: Int {
+    (result is some(part) and part.covers(step)) == (@covers(step) and from <= step < to)
+  }
+
+  claim if result is some(part) { part.pitch == @pitch }
+
   (start, end) = (max(@start, from), min(@end(), to))
   if start >= end { return none }
   Note { start, length: end - start, pitch: @pitch }
