@@ -52,7 +52,6 @@ pub fn Harmonizer.harmonize(self, tune: [HalfBar], pins: [Chord?]) -> Version {
   prove every other: List<Chord> {
     if keeps_pins(pins, other) { best.cost <= loop_cost(@taste, tune, other, 0) }
   } by {
-    prove problem.accepts(other.map(chord => chord.id()))
     costs_agree(problem, @taste, tune, other.map(chord => chord.id()), other, 0)
   }
 

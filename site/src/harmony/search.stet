@@ -60,7 +60,7 @@ pub fn Problem.cheapest_loop(self) -> Loop {
 
   var best = @loop_from(cheapest(open[0].totals))
   for first in 0..chord_count {
-    invariant @accepts(best.path) and best.cost == @cost_from(best.path, 0)
+    // No loop that begins with an earlier chord beats the best so far.
     invariant every other: List<ChordId> {
       if @accepts(other) and other[0] < first { best.cost <= @cost_from(other, 0) }
     }
@@ -83,13 +83,7 @@ fn Problem.loop_from(self, first: ChordId) -> Loop {
 
   plan = @plan(first)
   var path: List<ChordId> = [first]
-  for slot in 1..@slots.size {
-    invariant path.size == slot and path[0] == first
-    invariant every i in 1..slot { path[i] == plan[i - 1].next[path[i - 1]] }
-    invariant every i in 0..slot { allows(@slots[i].pin, path[i]) }
-
-    path.push(plan[slot - 1].next[path[slot - 1]])
-  }
+  for slot in 1..@slots.size { path.push(plan[slot - 1].next[path[slot - 1]]) }
 
   proof plan_is_reached(self, plan, path, 0)
   prove every other: List<ChordId> {
@@ -115,8 +109,9 @@ fn Problem.plan(self, ending: ChordId?) -> List<Stage> {
 
   var plan = List.filled(@slots.size, Stage { totals: no_costs, next: [0; chord_count] })
   for slot in reverse 0..@slots.size {
+    // The later stages are finished, so this one can build on them.
     invariant plan.size == @slots.size
-    invariant every i in slot..@slots.size { @is_planned(ending, plan, i) }
+      and every i in slot..@slots.size { @is_planned(ending, plan, i) }
 
     plan[slot] = if slot + 1 < @slots.size {
       stage(@slots[slot].costs, @moves(slot), @slots[slot + 1].pin, plan[slot + 1].totals)
@@ -150,7 +145,6 @@ fn cheapest_move(moves: Costs, onward: Totals) -> ChordId {
   var best: ChordId = 0, least = onward[0] + moves[0]
   for next in 1..chord_count {
     invariant least == onward[best] + moves[best]
-    invariant every other in 0..next { least <= onward[other] + moves[other] }
 
     total = onward[next] + moves[next]
     if total < least { (best, least) = (next, total) }
@@ -208,8 +202,6 @@ proof fn plan_is_a_floor(
   claim plan[slot].totals[path[slot]] <= problem.cost_from(path, slot)
   decreases path.size - slot
 
-  prove problem.is_planned(ending, plan, slot)
-
   if slot + 1 < path.size { plan_is_a_floor(problem, ending, plan, path, slot + 1) }
 }
 
@@ -219,8 +211,6 @@ proof fn plan_is_reached(problem: Problem, plan: [Stage], path: [ChordId], slot:
   require every i in 1..path.size { path[i] == plan[i - 1].next[path[i - 1]] }
   claim plan[slot].totals[path[slot]] == problem.cost_from(path, slot)
   decreases path.size - slot
-
-  prove problem.is_planned(path[0], plan, slot)
 
   if slot + 1 < path.size { plan_is_reached(problem, plan, path, slot + 1) }
 }
