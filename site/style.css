@@ -88,3 +88,15 @@ button.tinted:hover { filter: brightness(1.08) }
   color: var(--muted-foreground);
   font-size: 12px;
 }
+
+/* On a phone the controls shrink, so that the tune is on the first screen. */
+@media (max-width: 600px) {
+  .page { gap: 8px; padding: 8px }
+  .masthead, .toolbar { gap: 6px 8px }
+  .masthead h1 { font-size: 1.5rem }
+
+  :is(.masthead, .toolbar) {
+    button, select { height: 36px; min-height: 0; padding-block: 0; font-size: 14px }
+    button.icon { width: 36px; min-width: 0 }
+  }
+}
