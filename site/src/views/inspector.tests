@@ -36,6 +36,9 @@ test "other chords are listed cheapest first, and can be found as they're typed"
   expect tab.texts(css(".alternatives tbody tr"))[..2] == ["B♭ D D 6", "Dm D D 18"]
   tab.type("Find a chord", "Bbm6")
   expect read_all(tab, ".alternatives .symbol") == "B♭m6"
+
+  // The melody's D is in the present chord, but not in this one.
+  expect read_all(tab, ".alternatives .tone:not(.belongs)") == "D D"
 }
 
 test "a replacement is pinned in every version, and unpinning puts things back" {
