@@ -14,6 +14,9 @@ pub fn read_all(tab: BrowserTab, selector: Str) -> Text { tab.texts(css(selector
 
 pub fn chart(tab: BrowserTab, style: Str) -> Text { read_all(tab, ".lane.tint-{style} .symbol") }
 
+// What the plain, wistful and adventurous versions are shown to cost.
+pub fn costs(tab: BrowserTab) -> Text { read_all(tab, ".lane .cost").replace("cost ", "") }
+
 pub fn open_empty() -> BrowserTab {
   tab = open_tab("/")
   tab.click("Write your own")

@@ -1,5 +1,5 @@
 import test_tabs { css, open_tab }
-import ../page_helpers { chart, open_empty, open_twinkle, read_all, select_chord }
+import ../page_helpers { chart, costs, open_empty, open_twinkle, read_all, select_chord }
 
 with test_tabs
 
@@ -17,6 +17,45 @@ test "the inspector spells a chord and itemizes its cost" {
     "On to F Root falls a fifth 2",
     "Cost to the plain version 14",
   ]
+}
+
+// Each link has one bar of middle C in C major, with C pinned and then Gsus4, Fm6 or Fmaj7.
+test "a suspension, a minor sixth and a seventh are each billed as what they are" {
+  (id, totals, reasons, prices) = each(
+    (79, "36 26 50", "I, IV or V · Minor sixth or suspension", [18, 6, 14]),
+    (65, "48 15 33", "Borrowed from the parallel key · Minor sixth or suspension", [42, 7, 11]),
+    (41, "22 12 29", "I, IV or V · Major or minor seventh", [16, 4, 7]),
+  )
+  tab = open_tab("/?tune=1.96.held.0.0-0_1-{id}.C4-8")
+  expect costs(tab) == totals
+  for i, style in ["plain", "wistful", "adventurous"] {
+    select_chord(tab, style, 2)
+    expect tab.texts(css(".bill > div"))[1] == "The chord itself {reasons} {prices[i]}"
+  }
+}
+
+test "a minor sixth that costs more than another chord is only there if it's pinned" {
+  tab = open_twinkle()
+  select_chord(tab, "adventurous", 7)
+  expect chart(tab, "adventurous").words().list()[6] != "B♭m6"
+  tab.type("Find a chord", "Bbm6")
+  tab.click("Pin B♭m6")
+  expect chart(tab, "adventurous").words().list()[6] == "B♭m6"
+  expect read_all(tab, ".lane.tint-adventurous .cost") == "cost 84"
+}
+
+test "other chords are listed at their stated prices" {
+  tab = open_twinkle()
+  for (number, name) in [(6, "F7"), (8, "F")] {
+    select_chord(tab, "adventurous", number)
+    tab.type("Find a chord", name)
+    tab.click("Pin {name}")
+  }
+
+  select_chord(tab, "adventurous", 7)
+  rows = tab.texts(css(".alternatives tbody tr"))
+  expect rows[..2] == ["Edim G G 15", "Em7♭5 G G 15"]
+  expect rows.has("B♭m6 G G 19")
 }
 
 test "the first and last chords are neighbors" {
