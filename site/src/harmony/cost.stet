@@ -47,6 +47,14 @@ fn Taste.item(self, charge: Charge, times: Int = 1) -> Item {
 
 // What a chord is charged in a half bar, whatever its neighbors are.
 pub fn Taste.placing(self, half_bar: HalfBar, chord: Chord) -> List<Item> {
+  // It pays the stated price for the kind of chord that its notes make, once, and for no other.
+  claim every kind: Charge {
+    if is_of_kind(chord, kind) is some(applies) {
+      result.filter(item => item.charge == kind)
+        == if applies { [Item { charge: kind, points: kind.price(@style) }] } else { [] }
+    }
+  }
+
   var items = List<Item>()
   for note in half_bar.notes {
     charge = note_charge(@key, chord, note.pitch) else continue
@@ -57,6 +65,20 @@ pub fn Taste.placing(self, half_bar: HalfBar, chord: Chord) -> List<Item> {
   items.push(@item(color_charge(chord.quality)))
   if half_bar.is_anchor and not is_home(@key, chord) { items.push(@item(:away)) }
   items
+}
+
+// Whether a charge's label is true of the chord's notes, or none if it names no kind of chord.
+spec fn is_of_kind(chord: Chord, charge: Charge) -> Bool? {
+  intervals = chord.quality.intervals
+  match charge {
+    :bright => intervals == [0, 4, 7]
+    :dark => intervals == [0, 3, 7]
+    :dominant => intervals == [0, 4, 7, 10]
+    :soft => intervals == [0, 4, 7, 11] or intervals == [0, 3, 7, 10]
+    :aching => intervals == [0, 3, 7, 9] or intervals == [0, 5, 7]
+    :tense => intervals.has(6)
+    else => none
+  }
 }
 
 fn is_home(key: Key, chord: Chord) -> Bool {
