@@ -8,7 +8,7 @@ test "the page opens on a tune that's harmonized three ways" {
   expect tab.is_visible("Auld Lang Syne")
   expect chart(tab, "plain") == "F F C C F F B♭ B♭ F F C C F B♭ F F"
   expect chart(tab, "wistful").starts_with("Fmaj7 Dm Gm7 Am7")
-  expect chart(tab, "adventurous").starts_with("Fmaj7 Dm7 B♭m6 A7")
+  expect chart(tab, "adventurous").starts_with("Fmaj7 B♭maj7 E♭ A7")
 }
 
 test "a version shows its numerals and its cost" {
@@ -43,7 +43,7 @@ test "the roll marks the notes that are in the chosen version's chords" {
   tab = open_tab("/")
   expect read_all(tab, ".note:not(.belongs)") == "E F A F A D C"
   tab.click("Adventurous")
-  expect read_all(tab, ".note:not(.belongs)") == "C"
+  expect read_all(tab, ".note:not(.belongs)") == "F F C"
 }
 
 test "the download is the chosen version" {

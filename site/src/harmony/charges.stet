@@ -39,11 +39,12 @@ pub fn role_charge(key: Key, chord: Chord) -> Charge {
 }
 
 pub table color_charge(quality: Quality) -> Charge {
-  :major                          => :bright
-  :minor                          => :dark
-  :seventh                        => :dominant
-  :major_seventh or :minor_seventh or :minor_sixth or :suspended => :soft
-  :diminished or :half_diminished => :tense
+  :major                           => :bright
+  :minor                           => :dark
+  :seventh                         => :dominant
+  :major_seventh or :minor_seventh => :soft
+  :minor_sixth or :suspended       => :aching
+  :diminished or :half_diminished  => :tense
 }
 
 // How many semitones the root rises, leaving out octaves. A fall of a fifth is a rise of 5.

@@ -57,6 +57,8 @@ pub fn Taste.placing(self, half_bar: HalfBar, chord: Chord) -> List<Item> {
 
   var items = List<Item>()
   for note in half_bar.notes {
+    invariant every item in items { item.charge.topic == :melody }
+
     charge = note_charge(@key, chord, note.pitch) else continue
     items.push(@item(charge, times: weight(note)))
   }

@@ -110,7 +110,7 @@ test "a pin outlasts a new key and a shorter loop, until it's cleared" {
   tab.click("Remove a bar")
   expect tab.name_of(css(".chord[aria-current=true]")).starts_with("Bar 3, second half")
   tab.click("Add a bar")
-  expect read_all(tab, ".pinned .symbol") == "B♭m6 B♭m6 B♭m6"
+  expect read_all(tab, ".pinned .symbol") == "Edim Edim Edim"
   tab.click("Clear the pins")
   expect tab.count(css(".pinned")) == 0
   tab.click("Undo")
