@@ -20,6 +20,17 @@ pub fn Note.end(self) -> Int { @start + @length }
 
 pub fn Note.covers(self, step: Int) -> Bool { @start <= step < @end() }
 
+pub spec fn Note.overlaps(self, other: Note) -> Bool {
+  @start < other.end() and other.start < @end()
+}
+
+// This is all of `whole` that comes before `cut`, or all that comes after it.
+spec fn Note.is_remnant(self, whole: Note, cut: Note) -> Bool {
+  is_before = @start == whole.start and @end() == min(whole.end(), cut.start)
+  is_after = @start == max(whole.start, cut.end()) and @end() == whole.end()
+  @pitch == whole.pitch and (is_before or is_after)
+}
+
 // The part of the note that sounds from step `from` up to step `to`, if there is one.
 pub fn Note.within(self, from: Int, to: Int) -> Note? {
   claim every step: Int {
@@ -43,10 +54,24 @@ pub fn Melody.new() -> Melody { Melody { notes: [] } }
 
 pub fn Melody.note_at(self, step: Int) -> Note? { @notes.first_where(note => note.covers(step)) }
 
+// The pitch that sounds on a step, or none in a rest.
+pub spec fn Melody.pitch_at(self, step: Int) -> Pitch? {
+  claim every note in @notes {
+    if note.covers(step) { result == note.pitch }
+  }
+
+  claim (result is none) == every note in @notes { not note.covers(step) }
+
+  @notes.first_where(note => note.start <= step < note.start + note.length)?.pitch
+}
+
 // The part of the melody that sounds from step `from` up to step `to`.
 pub fn Melody.within(self, from: Int, to: Int) -> Melody {
   claim result.notes == @notes.filter_map(note => note.within(from, to))
   claim every note in result.notes { from <= note.start and note.end() <= to }
+  claim every step: Int {
+    result.pitch_at(step) == if from <= step < to { @pitch_at(step) } else { none }
+  }
 
   var notes = List<Note>()
   for note in @notes {
@@ -65,11 +90,25 @@ pub fn Melody.half_bar(self, index: Size) -> List<Note> {
 pub fn Melody.add(edit self, note: Note) {
   claim @notes.has(note)
 
+  // Every other note stays whole, or loses only what's under the new one. No other appears.
+  claim every other in old @notes { other.overlaps(note) or @notes.has(other) }
+  claim every other: Note {
+    @notes.has(other) == (other == note or any was in old @notes { other.is_remnant(was, note) })
+  }
+
+  // Outside the new note, the tune sounds as it did.
+  claim every step: Int {
+    @pitch_at(step) == if note.covers(step) { some(note.pitch) } else { old @pitch_at(step) }
+  }
+
   @notes = @within(0, note.start).notes + [note] + @within(note.end(), max_steps).notes
 }
 
 pub fn Melody.remove(edit self, note: Note) {
   claim not @notes.has(note)
+
+  // Every other note stays, and none appears.
+  claim every other: Note { other == note or @notes.has(other) == old @notes.has(other) }
 
   @notes.retain(other => other != note)
 }

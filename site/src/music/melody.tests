@@ -13,6 +13,13 @@ test "a note in the middle of a longer one splits it" {
   expect notation.write(melody) == "C4-2_D4-1_C4-5"
 }
 
+test "removing a note leaves its repeats, and a note that isn't there removes nothing" {
+  var melody = tune("C4-2 C4-2 C4-2 D4-2")
+  melody.remove(Note { start: 2, length: 2, pitch: 60 })
+  melody.remove(Note { start: 6, length: 2, pitch: 60 })
+  expect notation.write(melody) == "C4-2_r-2_C4-2_D4-2"
+}
+
 test "a note that's held across two half bars is in both" {
   melody = tune("r-3 E4-3")
   expect melody.half_bar(0) == [Note { start: 3, length: 1, pitch: 64 }]
