@@ -29,6 +29,11 @@ pub type Grip = nothing | body | tail
 pub type Gesture { pub readonly grip: Grip, pub readonly note: Note, from: Spot, to: Spot? = none }
 
 pub fn Gesture.begin(song: Song, at: Spot, usual_length: Length) -> Gesture {
+  // A press takes hold of a note just when it's on one, and never of a note somewhere else.
+  claim (result.grip != :nothing) == (song.heard().pitch_at(at.step) == at.pitch)
+  claim result.note.covers(at.step) and result.note.pitch == at.pitch
+  claim result.grip == :nothing or song.heard().notes.has(result.note)
+
   if song.heard().note_at(at.step) is some(note) and note.pitch == at.pitch {
     is_on_tail = at.is_near_end and at.step == note.end() - 1
     return Gesture { grip: if is_on_tail { :tail } else { :body }, note, from: at }
@@ -52,6 +57,14 @@ pub fn Gesture.pitch(self) -> Pitch {
 
 // The note that the gesture leaves in a loop of this many steps. A click on a note leaves none.
 pub fn Gesture.outcome(self, steps: Length) -> Note? {
+  claim (result is none) == (@grip != :nothing and @to is none)
+
+  // A note that's moved keeps its length, and one that's stretched keeps its start and its pitch.
+  claim if @grip == :body and result is some(moved) { moved.length == @note.length }
+  claim if @grip == :tail and result is some(stretched) {
+    stretched.start == @note.start and stretched.pitch == @note.pitch
+  }
+
   to = @to else return if @grip is :nothing { @note } else { none }
   match @grip {
     :nothing => Note {
@@ -68,9 +81,30 @@ pub fn Gesture.outcome(self, steps: Length) -> Note? {
   }
 }
 
+// Whether this is the melody's note that was pressed, of which the roll may show only a part.
+spec fn Gesture.holds(self, note: Note) -> Bool { @grip != :nothing and note.covers(@note.start) }
+
 pub fn Gesture.apply(self, edit song: Song) {
   // Editing the melody never disturbs a pin.
   claim identical(song, Song { ..old song, melody: song.melody })
+
+  // The only notes that change are the one that was pressed, and those that its outcome lands on.
+  spec landed = @outcome(old song.steps())
+  claim every note in old song.melody.notes {
+    song.melody.notes.has(note) or @holds(note) or (landed is some(it) and it.overlaps(note))
+  }
+
+  // The outcome sounds where it lands, the pressed note leaves a rest, and nothing else is new.
+  claim every step: Int {
+    song.melody.pitch_at(step)
+      == if landed is some(it) and it.covers(step) {
+        some(it.pitch)
+      } else if any note in old song.melody.notes { @holds(note) and note.covers(step) } {
+        none
+      } else {
+        old song.melody.pitch_at(step)
+      }
+  }
 
   // The whole note goes, even if some of it is past the end of the loop.
   if @grip != :nothing and song.melody.note_at(@note.start) is some(whole) {

@@ -44,5 +44,18 @@ test "a note's tail stretches it, or shrinks it down to one step" {
   expect after("r-2 C4-2", [tail, c(0)]) == "r-2_C4-1"
 }
 
+test "no press or drag reaches a note in a bar that has been removed" {
+  melody = each("r-8 E4-4", "C4-8 E4-4", "C4-3 D4-2 r-1 C4-2 E4-4")
+  hidden = Note { start: 8, length: 4, pitch: 64 }
+  for from in 0..8 {
+    for press in [c(from), d(from), Spot { ..c(from), is_near_end: true }] {
+      expect tune(after(melody, [press])).notes.last() == hidden
+      for to in 0..8 {
+        expect tune(after(melody, [press, d(to)])).notes.last() == hidden
+      }
+    }
+  }
+}
+
 expect Spot.at(-0.5, 7.0, 8) == Spot { step: 0, pitch: lowest_pitch }
 expect Spot.at(1.5, -1.0, 8) == Spot { step: 7, pitch: highest_pitch, is_near_end: true }

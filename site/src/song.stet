@@ -46,7 +46,14 @@ pub fn Song.steps(self) -> Length { @bars * steps_per_bar }
 pub fn Song.half_bar_count(self) -> Size { 2 * @bars }
 
 // The part of the melody that's inside the loop.
-pub fn Song.heard(self) -> Melody { @melody.within(0, @steps()) }
+pub fn Song.heard(self) -> Melody {
+  claim every note in @melody.notes { note.end() > 8 * @bars or result.notes.has(note) }
+  claim every step: Int {
+    result.pitch_at(step) == if step < 8 * @bars { @melody.pitch_at(step) } else { none }
+  }
+
+  @melody.within(0, @steps())
+}
 
 pub fn Song.key(self) -> Key { @chosen_key else estimate_key(@heard()) }
 
@@ -66,6 +73,12 @@ pub fn Song.toggle_pin(edit self, index: HalfBarIndex, chord: Chord) {
 }
 
 pub fn Song.clear_pins(edit self) {
+  // The melody is left alone, and so are the pins of bars that have been removed.
+  claim identical(self, Song { ..old self, pins: @pins })
+  claim every i in 0..max_half_bars {
+    @pins[i] == if i < 2 * @bars { none } else { old @pins[i] }
+  }
+
   for index in 0..@half_bar_count() { @pins[index] = none }
 }
 
