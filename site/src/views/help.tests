@@ -1,0 +1,106 @@
+import test_tabs { BrowserTab, css, open_tab }
+import ../harmony/preferences { Charge }
+import ../page_helpers { read_all, select_chord }
+
+with test_tabs
+
+// Each row of the help, beside the charge that the claims read its words as.
+const stated: List<(Charge, Text)> = [
+  (:root_note, "Melody only doubles the root 0 0 1"),
+  (:outside_note, "Melody is outside the chord 4 3 3"),
+  (:rubbing_note, "Melody rubs by a semitone 5 5 5"),
+  (:clashing_note, "Melody clashes outside the key 10 10 10"),
+  (:primary, "I, IV or V 0 1 5"),
+  (:secondary, "In the key, but not I, IV or V 6 0 4"),
+  (:borrowed, "Borrowed from the parallel key 24 2 2"),
+  (:applied, "Dominant of another chord 14 7 0"),
+  (:remote, "Far from the key 40 24 12"),
+  (:bright, "Major triad 0 4 3"),
+  (:dark, "Minor triad 0 1 4"),
+  (:dominant, "Dominant seventh 6 7 0"),
+  (:soft, "Major or minor seventh 16 3 2"),
+  (:aching, "Minor sixth or suspension 18 5 9"),
+  (:tense, "Diminished fifth 18 5 3"),
+  (:away, "Tune opens or closes away from home 40 30 30"),
+  (:held, "Same chord, within the bar 0 5 14"),
+  (:held_over, "Same chord, over the bar line 3 10 18"),
+  (:recolored, "Same root, new color 5 6 10"),
+  (:fifth_down, "Root falls a fifth 2 1 0"),
+  (:fifth_up, "Root rises a fifth 4 2 6"),
+  (:third_down, "Root falls a third 4 1 3"),
+  (:third_up, "Root rises a third 8 5 5"),
+  (:step_down, "Root steps down 8 4 3"),
+  (:step_up, "Root steps up 4 4 5"),
+  (:tritone, "Root leaps a tritone 14 12 7"),
+  (:unresolved, "Tension is left unresolved 12 12 14"),
+  (:adrift, "Second chord in a row outside the key 10 6 2"),
+]
+
+fn open_help() -> BrowserTab {
+  tab = open_tab("/")
+  tab.click("How the chords are chosen")
+  tab
+}
+
+test "the help states every price that's charged, under the version that charges it" {
+  tab = open_help()
+  expect tab.texts(css(".prices thead tr")) == [
+    "Holding the melody Plain Wistful Adventurous",
+    "The chord itself Plain Wistful Adventurous",
+    "Following the last chord Plain Wistful Adventurous",
+  ]
+  expect tab.texts(css(".prices tbody tr")) == stated.map(row => row.1)
+  expect tab.texts(css(".prices tbody tr:first-child")) == [0, 4, 16].map(i => stated[i].1)
+  expect stated.map(row => row.0) == Charge.all
+  for (charge, row) in stated {
+    prices = "{charge.price(:plain)} {charge.price(:wistful)} {charge.price(:adventurous)}"
+    expect row == "{charge.label} {prices}"
+  }
+}
+
+test "the help says how much each eighth note counts" {
+  expect open_help().is_visible(
+    "Those are for each eighth note that sounds. The first in a half bar counts four times, and "
+      + "the third counts twice."
+  )
+}
+
+// The numbers at the end of a line that the page shows.
+fn figures(line: Str, count: Size) -> List<Int> {
+  words = line.words().list()
+  words[words.size - count..].map(word => word.to_int() else panic("not a figure: {line}"))
+}
+
+// What the help's rows ask for the reasons that a line of a bill gives.
+fn look_up(line: Str, rows: [Text], column: Size) -> Int {
+  rows.sum(row => {
+    words = row.words().list()
+    label = words[..words.size - 3].join(" ")
+
+    // "I, IV or V" is also the end of "In the key, but not I, IV or V".
+    is_given = line.contains(label) and not line.contains("not {label}")
+    if is_given { figures(row, 3)[column] } else { 0 }
+  })
+}
+
+// The pins are A♭, D7, Bdim and Am, and each has one note that's off the beat, and so counts once.
+test "a reader of the help can work out each bill, and each version's cost" {
+  (column, style) = each((0, "plain"), (1, "wistful"), (2, "adventurous"))
+  tab = open_tab("/?tune=2.96.held.0.0-8_1-26_2-95_3-21.r-1_A4-1_r-3_D4-1_r-3_E4-1_r-3_G4-1")
+  tab.click("How the chords are chosen")
+  rows = tab.texts(css(".prices tbody tr"))
+  tab.click("Close")
+  expect read_all(tab, ".chosen .symbol") == "A♭ D7 Bdim Am"
+  var total = 0
+  for number in 1..=4 {
+    select_chord(tab, style, number)
+    lines = tab.texts(css(".bill > div"))
+    due = lines[..4].map(line => look_up(line, rows, column))
+    expect lines.map(line => figures(line, 1)[0]) == due + [due.sum()]
+
+    // The move onward is on the next chord's bill too.
+    total += due[..3].sum()
+  }
+
+  expect read_all(tab, ".chosen .cost") == "cost {total}"
+}
