@@ -4,6 +4,7 @@ import ../music/key { Key }
 import ../music/melody { Melody, Note, steps_per_half_bar }
 import ./charges { color_charge, motion_charges, note_charge, role_charge }
 import ./preferences { Charge, Style }
+import ./stated
 
 // All that a chord's cost needs to know of the melody. An anchor is where the home chord is
 // expected.
@@ -11,6 +12,8 @@ pub data HalfBar { notes: List<Note>, is_anchor: Bool }
 
 pub fn half_bars(melody: Melody, key: Key, count: Size) -> List<HalfBar> {
   claim result.size == count
+  claim every i, half_bar in result { half_bar.notes == melody.half_bar(i) }
+  claim every i, half_bar in result { half_bar.is_anchor == stated.expects_home(key, melody, i) }
 
   List.filled_by(count, index => HalfBar {
     notes: melody.half_bar(index),
@@ -28,6 +31,8 @@ fn homecoming(melody: Melody, key: Key) -> Int? {
 const step_weights = [4, 1, 2, 1]
 
 fn weight(note: Note) -> Int {
+  claim result == range_list(note.start, note.start + note.length).sum(stated.times_counted)
+
   var total = 0
   for step in note.start..note.end() { total += step_weights[step % steps_per_half_bar] }
   total

@@ -30,6 +30,10 @@ pub view Help(on.close) {
       "the third counts twice."
     </p>
     <Prices topic={:chord}/>
+    <p class="muted">
+      "Home is the key's own triad on the tonic, alone or with a seventh from the key. It's expected "
+      "in the first half bar, and in the one where the tune's last note starts, if that's the tonic."
+    </p>
     <Prices topic={:motion}/>
     <h3>"Keys"</h3>
     <shortcuts.Sheet commands={commands.commands}/>

@@ -58,11 +58,17 @@ test "the help states every price that's charged, under the version that charges
   }
 }
 
-test "the help says how much each eighth note counts" {
-  expect open_help().is_visible(
-    "Those are for each eighth note that sounds. The first in a half bar counts four times, and "
-      + "the third counts twice."
-  )
+const small_print = """
+  Those are for each eighth note that sounds. The first in a half bar counts four times, and the
+  third counts twice.
+
+  Home is the key's own triad on the tonic, alone or with a seventh from the key. It's expected in
+  the first half bar, and in the one where the tune's last note starts, if that's the tonic.
+  """
+
+test "the help's small print is the words that harmony/stated.stet was written from" {
+  paragraphs = small_print.split_text("\n\n").list().map(lines => lines.replace("\n", " "))
+  expect open_help().texts(css(".help p.muted")) == paragraphs
 }
 
 // The numbers at the end of a line that the page shows.
