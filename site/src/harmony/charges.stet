@@ -1,16 +1,30 @@
 // The music theory that decides which charges a chord runs up. It's the same in every version.
 import ../music/chord { Chord, PitchClass, Quality, pitch_class }
 import ../music/key { Key }
+import ../music/melody { Pitch }
 import ./preferences { Charge }
+import ./stated
 
 // What's charged for a melody note over a chord. Its third, fifth and seventh are free.
-pub fn note_charge(key: Key, chord: Chord, pitch: Int) -> Charge? {
+pub fn note_charge(key: Key, chord: Chord, pitch: Pitch) -> Charge? {
+  claim result == stated.note_row(key, chord, pitch)
+
+  proof pitches_agree(key, chord, pitch)
+  proof pitches_agree(key, chord, pitch - 1)
+  proof pitches_agree(key, chord, pitch + 1)
+
   if pitch_class(pitch) == chord.root { return :root_note }
   if chord.holds(pitch) { return none }
   neighbors = [pitch - 1, pitch + 1].filter(neighbor => chord.holds(neighbor))
   if neighbors.is_empty() { return :outside_note }
   is_in_key = key.has_pitch(pitch) and neighbors.all(neighbor => key.has_pitch(neighbor))
   if is_in_key { :rubbing_note } else { :clashing_note }
+}
+
+// The code and the help mean the same by a note that's in a chord, or in a key.
+proof fn pitches_agree(key: Key, chord: Chord, pitch: Int) {
+  claim chord.holds(pitch) == stated.is_in_chord(chord, pitch)
+  claim key.has_pitch(pitch) == stated.is_in_key(key, pitch)
 }
 
 // A minor key raises its seventh to make a major V, so that chord is at home in both modes.
@@ -29,6 +43,8 @@ fn is_borrowed(key: Key, chord: Chord) -> Bool {
 }
 
 pub fn role_charge(key: Key, chord: Chord) -> Charge {
+  claim result == stated.place_row(key, chord)
+
   degree = key.degree(chord.root)
   if is_native(key, chord) {
     return if degree is 0 | 5 | 7 { :primary } else { :secondary }

@@ -89,6 +89,8 @@ spec fn is_of_kind(chord: Chord, charge: Charge) -> Bool? {
 }
 
 fn is_home(key: Key, chord: Chord) -> Bool {
+  claim result == stated.is_home(key, chord)
+
   chord.root == key.tonic and key.has_chord(chord) and chord.quality != :suspended
 }
 

@@ -2,11 +2,44 @@
 //
 // This is written from the help, and it mustn't call the code that it checks, or one slip would
 // change both. If a word of the help changes, so does this.
-import ../music/key { Key }
+import ../music/chord { Chord }
+import ../music/key { Key, Mode }
 import ../music/melody { Melody }
+import ./preferences { Charge }
 
 // How many semitones it is from `low` up to `high`, leaving out octaves.
 spec fn up(low: Int, high: Int) -> Int { (high - low).floor_mod(12) }
+
+spec fn is_in_scale(tonic: Int, mode: Mode, pitch: Int) -> Bool {
+  match mode {
+    :major => up(tonic, pitch) is 0 | 2 | 4 | 5 | 7 | 9 | 11
+    :minor => up(tonic, pitch) is 0 | 2 | 3 | 5 | 7 | 8 | 10
+  }
+}
+
+pub spec fn is_in_key(key: Key, pitch: Int) -> Bool { is_in_scale(key.tonic, key.mode, pitch) }
+
+spec fn fits_scale(tonic: Int, mode: Mode, chord: Chord) -> Bool {
+  every interval in chord.quality.intervals { is_in_scale(tonic, mode, chord.root + interval) }
+}
+
+pub spec fn is_in_chord(chord: Chord, pitch: Int) -> Bool {
+  any interval in chord.quality.intervals { up(chord.root, pitch) == interval }
+}
+
+// The row of "Holding the melody" that's true of a note, if there is one.
+pub spec fn note_row(key: Key, chord: Chord, pitch: Int) -> Charge? {
+  if is_in_chord(chord, pitch) {
+    return if up(chord.root, pitch) == 0 { :root_note } else { none }
+  }
+
+  (rubs_below, rubs_above) = (is_in_chord(chord, pitch - 1), is_in_chord(chord, pitch + 1))
+  if not rubs_below and not rubs_above { return :outside_note }
+  leaves_key = not is_in_key(key, pitch)
+    or (rubs_below and not is_in_key(key, pitch - 1))
+    or (rubs_above and not is_in_key(key, pitch + 1))
+  if leaves_key { :clashing_note } else { :rubbing_note }
+}
 
 // "The first in a half bar counts four times, and the third counts twice."
 pub spec fn times_counted(eighth: Int) -> Int {
@@ -14,6 +47,36 @@ pub spec fn times_counted(eighth: Int) -> Int {
     0 => 4
     2 => 2
     else => 1
+  }
+}
+
+// "A chord pays for one place in the key, the first that fits: in the key, the dominant of another
+// chord, borrowed, or far. A minor key counts a major V as its own, and borrows only on its own
+// roots."
+pub spec fn place_row(key: Key, chord: Chord) -> Charge {
+  degree = up(key.tonic, chord.root)
+  is_dominant = chord.quality is :major | :seventh
+  if fits_scale(key.tonic, key.mode, chord) or (is_dominant and degree == 7) {
+    return if degree is 0 | 5 | 7 { :primary } else { :secondary }
+  }
+
+  if is_dominant and is_in_key(key, chord.root) and is_in_key(key, chord.root - 7) {
+    return :applied
+  }
+
+  is_borrowed = match key.mode {
+    :major => fits_scale(key.tonic, :minor, chord)
+    :minor => fits_scale(key.tonic, :major, chord) and is_in_key(key, chord.root)
+  }
+
+  if is_borrowed { :borrowed } else { :remote }
+}
+
+// "Home is the key's own triad on the tonic, alone or with a seventh from the key."
+pub spec fn is_home(key: Key, chord: Chord) -> Bool {
+  chord.root == key.tonic and match key.mode {
+    :major => chord.quality is :major | :major_seventh
+    :minor => chord.quality is :minor | :minor_seventh
   }
 }
 

@@ -31,6 +31,11 @@ pub view Help(on.close) {
     </p>
     <Prices topic={:chord}/>
     <p class="muted">
+      "A chord pays for one place in the key, the first that fits: in the key, the dominant of "
+      "another chord, borrowed, or far. A minor key counts a major V as its own, and borrows only "
+      "on its own roots."
+    </p>
+    <p class="muted">
       "Home is the key's own triad on the tonic, alone or with a seventh from the key. It's expected "
       "in the first half bar, and in the one where the tune's last note starts, if that's the tonic."
     </p>

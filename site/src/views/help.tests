@@ -62,6 +62,10 @@ const small_print = """
   Those are for each eighth note that sounds. The first in a half bar counts four times, and the
   third counts twice.
 
+  A chord pays for one place in the key, the first that fits: in the key, the dominant of another
+  chord, borrowed, or far. A minor key counts a major V as its own, and borrows only on its own
+  roots.
+
   Home is the key's own triad on the tonic, alone or with a seventh from the key. It's expected in
   the first half bar, and in the one where the tune's last note starts, if that's the tonic.
   """
