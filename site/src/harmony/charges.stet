@@ -79,6 +79,8 @@ table root_charge(rise: PitchClass) -> Charge {
 
 // Some chords lean toward another. This is false if `from` does, and `to` isn't where it leans.
 fn resolves(key: Key, from: Chord, to: Chord) -> Bool {
+  claim result == not stated.is_left_unresolved(key, from, to)
+
   match from.quality {
     :seventh => rise(from, to) is 5 | 11 or is_deceptive(key, from, to)
     :major =>
@@ -92,7 +94,7 @@ fn resolves(key: Key, from: Chord, to: Chord) -> Bool {
 
 // A dominant may step up in place of falling a fifth: III to IV, V to vi, or ♭VII to I.
 fn is_deceptive(key: Key, from: Chord, to: Chord) -> Bool {
-  key.degree(from.root) is 4 | 7 | 10 and rise(from, to) is 1 | 2 and key.has_chord(to)
+  (key.degree(from.root), rise(from, to)) is (4, 1) | (7, 1 | 2) | (10, 2) and key.has_chord(to)
 }
 
 pub fn motion_charges(key: Key, from: Chord, to: Chord, crosses_bar: Bool) -> List<Charge> {

@@ -52,6 +52,12 @@ test "tension has to resolve" {
   expect moved("Bdim", "Am") == "step_down 8, unresolved 12"
 }
 
+test "♭VII7 resolves by stepping up to I, and not to vii°" {
+  expect moved("B♭7", "C") == "step_up 4"
+  expect moved("B♭7", "Bdim") == "step_up 4, unresolved 12"
+  expect moved("B♭7", "Bm7♭5") == "step_up 4, unresolved 12"
+}
+
 test "home is expected at the start, and under a last note that's the tonic" {
   expect half_bars(tune("E4-8 C4-8"), c_major, 4).map(half => half.is_anchor)
     == [true, false, true, false]

@@ -42,8 +42,8 @@ fn role(key: Key, chord: Chord) -> Charge {
   truths.first_where(truth => truth.1)?.0 else :remote
 }
 
-// Whether the charge's label is true. It's none for the kinds of chord, which the claim on
-// `Taste.placing` covers, and for where a tense chord may go, which cost.tests has examples of.
+// Whether the charge's label is true. It's none for the kinds of chord, and for where a tense chord
+// may go, which the claims on `Taste.placing` and `resolves` cover.
 fn Scene.is_true(self, charge: Charge) -> Bool? {
   tones = @chord.tones()
   is_chord_tone = tones.any(tone => up(tone, @pitch) == 0)

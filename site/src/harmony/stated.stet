@@ -89,3 +89,21 @@ pub spec fn expects_home(key: Key, melody: Melody, half_bar: Int) -> Bool {
       and every other in melody.notes { other.start <= note.start }
   }
 }
+
+// "A dominant seventh, or the dominant of another chord, resolves by falling a fifth, or by
+// stepping up into the key from its major third to its fourth, its fifth to its sixth, or its minor
+// seventh to its tonic. A dominant seventh may also fall a semitone. A suspension resolves on its
+// own root. A diminished fifth rises a semitone, and m7♭5 may also fall a fifth."
+pub spec fn is_left_unresolved(key: Key, from: Chord, to: Chord) -> Bool {
+  (rise, fall) = (up(from.root, to.root), up(to.root, from.root))
+  degrees = (up(key.tonic, from.root), up(key.tonic, to.root))
+  steps_into_key =
+    degrees is (4, 5) | (7, 8) | (7, 9) | (10, 0) and fits_scale(key.tonic, key.mode, to)
+  match from.quality {
+    :seventh => not (fall == 7 or steps_into_key or fall == 1)
+    :suspended => rise != 0
+    :diminished => rise != 1
+    :half_diminished => not (rise == 1 or fall == 7)
+    else => place_row(key, from) == :applied and not (fall == 7 or steps_into_key)
+  }
+}
