@@ -29,6 +29,8 @@ proof fn pitches_agree(key: Key, chord: Chord, pitch: Int) {
 
 // A minor key raises its seventh to make a major V, so that chord is at home in both modes.
 fn is_native(key: Key, chord: Chord) -> Bool {
+  claim result == not stated.is_outside_key(key, chord)
+
   key.has_chord(chord) or (key.degree(chord.root) == 7 and chord.quality is :major | :seventh)
 }
 

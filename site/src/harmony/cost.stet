@@ -30,8 +30,12 @@ fn homecoming(melody: Melody, key: Key) -> Int? {
 // The ear judges a chord mostly by the note that it arrives with, and least by those off the beat.
 const step_weights = [4, 1, 2, 1]
 
+spec fn stated_weight(note: Note) -> Int {
+  range_list(note.start, note.start + note.length).sum(stated.times_counted)
+}
+
 fn weight(note: Note) -> Int {
-  claim result == range_list(note.start, note.start + note.length).sum(stated.times_counted)
+  claim result == stated_weight(note)
 
   var total = 0
   for step in note.start..note.end() { total += step_weights[step % steps_per_half_bar] }
@@ -46,46 +50,54 @@ pub fn points(items: [Item]) -> Int { items.sum(item => item.points) }
 // One version's preferences, in one key.
 pub data Taste { key: Key, style: Style }
 
+// What the help says that a chord pays for these notes, in a half bar, and for a move.
+pub spec fn Taste.stated_holding(self, notes: [Note], chord: Chord) -> Int {
+  notes.sum(note => stated_weight(note) * stated.note_price(@key, @style, chord, note.pitch))
+}
+
+pub spec fn Taste.stated_placing(self, half_bar: HalfBar, chord: Chord) -> Int {
+  @stated_holding(half_bar.notes, chord)
+    + stated.chord_cost(@key, @style, chord, half_bar.is_anchor)
+}
+
+pub spec fn Taste.stated_moving(self, from: Chord, to: Chord, crosses_bar: Bool) -> Int {
+  stated.moving_cost(@key, @style, from, to, crosses_bar)
+}
+
 fn Taste.item(self, charge: Charge, times: Int = 1) -> Item {
   Item { charge, points: times * charge.price(@style) }
 }
 
 // What a chord is charged in a half bar, whatever its neighbors are.
 pub fn Taste.placing(self, half_bar: HalfBar, chord: Chord) -> List<Item> {
+  claim result.sum(item => item.points) == @stated_placing(half_bar, chord)
+
   // It pays the stated price for the kind of chord that its notes make, once, and for no other.
   claim every kind: Charge {
-    if is_of_kind(chord, kind) is some(applies) {
+    if kind is :bright | :dark | :dominant | :soft | :aching | :tense {
       result.filter(item => item.charge == kind)
-        == if applies { [Item { charge: kind, points: kind.price(@style) }] } else { [] }
+        == if stated.kind_row(chord) == kind {
+          [Item { charge: kind, points: kind.price(@style) }]
+        } else {
+          []
+        }
     }
   }
 
   var items = List<Item>()
-  for note in half_bar.notes {
+  for at, note in half_bar.notes {
     invariant every item in items { item.charge.topic == :melody }
+    invariant items.sum(item => item.points) == @stated_holding(half_bar.notes[..at], chord)
 
     charge = note_charge(@key, chord, note.pitch) else continue
     items.push(@item(charge, times: weight(note)))
   }
 
+  prove stated.kind_row(chord) == color_charge(chord.quality)
   items.push(@item(role_charge(@key, chord)))
   items.push(@item(color_charge(chord.quality)))
   if half_bar.is_anchor and not is_home(@key, chord) { items.push(@item(:away)) }
   items
-}
-
-// Whether a charge's label is true of the chord's notes, or none if it names no kind of chord.
-spec fn is_of_kind(chord: Chord, charge: Charge) -> Bool? {
-  intervals = chord.quality.intervals
-  match charge {
-    :bright => intervals == [0, 4, 7]
-    :dark => intervals == [0, 3, 7]
-    :dominant => intervals == [0, 4, 7, 10]
-    :soft => intervals == [0, 4, 7, 11] or intervals == [0, 3, 7, 10]
-    :aching => intervals == [0, 3, 7, 9] or intervals == [0, 5, 7]
-    :tense => intervals.has(6)
-    else => none
-  }
 }
 
 fn is_home(key: Key, chord: Chord) -> Bool {
@@ -95,15 +107,21 @@ fn is_home(key: Key, chord: Chord) -> Bool {
 }
 
 pub fn Taste.moving(self, from: Chord, to: Chord, crosses_bar: Bool) -> List<Item> {
+  claim result.sum(item => item.points) == @stated_moving(from, to, crosses_bar)
+
   motion_charges(@key, from, to, crosses_bar).map(charge => @item(charge))
 }
 
 pub type Cost = u16
 
 pub fn Taste.placing_cost(self, half_bar: HalfBar, chord: Chord) -> Cost {
+  claim result == @stated_placing(half_bar, chord)
+
   Cost(points(@placing(half_bar, chord)))
 }
 
 pub fn Taste.moving_cost(self, from: Chord, to: Chord, crosses_bar: Bool) -> Cost {
+  claim result == @stated_moving(from, to, crosses_bar)
+
   Cost(points(@moving(from, to, crosses_bar)))
 }

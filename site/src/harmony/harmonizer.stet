@@ -10,8 +10,8 @@ pub spec fn loop_cost(taste: Taste, tune: [HalfBar], chords: [Chord], from: Int)
 
   if from < 0 or from >= chords.size or from >= tune.size { return 0 }
   next = if from + 1 < chords.size { chords[from + 1] } else { chords[0] }
-  taste.placing_cost(tune[from], chords[from])
-    + taste.moving_cost(chords[from], next, from % 2 == 1)
+  taste.stated_placing(tune[from], chords[from])
+    + taste.stated_moving(chords[from], next, from % 2 == 1)
     + loop_cost(taste, tune, chords, from + 1)
 }
 
@@ -93,13 +93,15 @@ fn moving_costs(taste: Taste, crosses_bar: Bool) -> Moves {
 }
 
 spec fn are_placing_costs(costs: Costs, taste: Taste, half_bar: HalfBar) -> Bool {
-  every id in 0..chord_count { costs[id] == taste.placing_cost(half_bar, Chord.from_id(id)) }
+  every id in 0..chord_count {
+    costs[id] == taste.stated_placing(half_bar, Chord.from_id(id))
+  }
 }
 
 spec fn are_moving_costs(moves: Moves, taste: Taste, crosses_bar: Bool) -> Bool {
   every from in 0..chord_count {
     every to in 0..chord_count {
-      moves[from][to] == taste.moving_cost(Chord.from_id(from), Chord.from_id(to), crosses_bar)
+      moves[from][to] == taste.stated_moving(Chord.from_id(from), Chord.from_id(to), crosses_bar)
     }
   }
 }

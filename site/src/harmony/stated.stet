@@ -4,8 +4,8 @@
 // change both. If a word of the help changes, so does this.
 import ../music/chord { Chord }
 import ../music/key { Key, Mode }
-import ../music/melody { Melody }
-import ./preferences { Charge }
+import ../music/melody { Melody, Pitch }
+import ./preferences { Charge, Style }
 
 // How many semitones it is from `low` up to `high`, leaving out octaves.
 spec fn up(low: Int, high: Int) -> Int { (high - low).floor_mod(12) }
@@ -29,6 +29,10 @@ pub spec fn is_in_chord(chord: Chord, pitch: Int) -> Bool {
 
 // The row of "Holding the melody" that's true of a note, if there is one.
 pub spec fn note_row(key: Key, chord: Chord, pitch: Int) -> Charge? {
+  opaque
+
+  claim if result is some(row) { row.topic == :melody }
+
   if is_in_chord(chord, pitch) {
     return if up(chord.root, pitch) == 0 { :root_note } else { none }
   }
@@ -54,6 +58,10 @@ pub spec fn times_counted(eighth: Int) -> Int {
 // chord, borrowed, or far. A minor key counts a major V as its own, and borrows only on its own
 // roots."
 pub spec fn place_row(key: Key, chord: Chord) -> Charge {
+  opaque
+
+  claim result is :primary | :secondary | :applied | :borrowed | :remote
+
   degree = up(key.tonic, chord.root)
   is_dominant = chord.quality is :major | :seventh
   if fits_scale(key.tonic, key.mode, chord) or (is_dominant and degree == 7) {
@@ -70,6 +78,17 @@ pub spec fn place_row(key: Key, chord: Chord) -> Charge {
   }
 
   if is_borrowed { :borrowed } else { :remote }
+}
+
+// The row for the kind of chord that its notes make.
+pub spec fn kind_row(chord: Chord) -> Charge? {
+  intervals = chord.quality.intervals
+  if intervals == [0, 4, 7] { return :bright }
+  if intervals == [0, 3, 7] { return :dark }
+  if intervals == [0, 4, 7, 10] { return :dominant }
+  if intervals == [0, 4, 7, 11] or intervals == [0, 3, 7, 10] { return :soft }
+  if intervals == [0, 3, 7, 9] or intervals == [0, 5, 7] { return :aching }
+  if intervals.has(6) { :tense } else { none }
 }
 
 // "Home is the key's own triad on the tonic, alone or with a seventh from the key."
@@ -106,4 +125,58 @@ pub spec fn is_left_unresolved(key: Key, from: Chord, to: Chord) -> Bool {
     :half_diminished => not (rise == 1 or fall == 7)
     else => place_row(key, from) == :applied and not (fall == 7 or steps_into_key)
   }
+}
+
+// The row for how the root moves between two different chords.
+pub spec fn root_row(from: Chord, to: Chord) -> Charge {
+  match (up(from.root, to.root), up(to.root, from.root)) {
+    (0, 0) => :recolored
+    (1 | 2, _) => :step_up
+    (_, 1 | 2) => :step_down
+    (3 | 4, _) => :third_up
+    (_, 3 | 4) => :third_down
+    (7, _) => :fifth_up
+    (_, 7) => :fifth_down
+    else => :tritone
+  }
+}
+
+pub spec fn is_outside_key(key: Key, chord: Chord) -> Bool {
+  place_row(key, chord) is not :primary | :secondary
+}
+
+spec fn price(row: Charge?, style: Style) -> Int {
+  if row is some(charge) { charge.price(style) } else { 0 }
+}
+
+// "Following the last chord", where "a held chord pays only for being held".
+pub spec fn moving_cost(key: Key, style: Style, from: Chord, to: Chord, crosses_bar: Bool) -> Int {
+  opaque
+
+  if from == to {
+    return price(if crosses_bar { :held_over } else { :held }, style)
+  }
+
+  price(root_row(from, to), style)
+    + price(if is_left_unresolved(key, from, to) { :unresolved } else { none }, style)
+    + price(
+      if is_outside_key(key, from) and is_outside_key(key, to) { :adrift } else { none },
+      style,
+    )
+}
+
+// "The chord itself".
+pub spec fn chord_cost(key: Key, style: Style, chord: Chord, is_home_expected: Bool) -> Int {
+  opaque
+
+  price(place_row(key, chord), style)
+    + price(kind_row(chord), style)
+    + price(if is_home_expected and not is_home(key, chord) { :away } else { none }, style)
+}
+
+// "Holding the melody", for an eighth note that counts once. A rest is free.
+pub spec fn note_price(key: Key, style: Style, chord: Chord, pitch: Pitch?) -> Int {
+  opaque
+
+  if pitch is some(it) { price(note_row(key, chord, it), style) } else { 0 }
 }

@@ -40,6 +40,7 @@ pub view Help(on.close) {
       "in the first half bar, and in the one where the tune's last note starts, if that's the tonic."
     </p>
     <Prices topic={:motion}/>
+    <p class="muted">"Of those, a held chord pays only for being held."</p>
     <p class="muted">
       "A dominant seventh, or the dominant of another chord, resolves by falling a fifth, or by "
       "stepping up into the key from its major third to its fourth, its fifth to its sixth, or its "

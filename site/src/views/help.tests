@@ -69,6 +69,8 @@ const small_print = """
   Home is the key's own triad on the tonic, alone or with a seventh from the key. It's expected in
   the first half bar, and in the one where the tune's last note starts, if that's the tonic.
 
+  Of those, a held chord pays only for being held.
+
   A dominant seventh, or the dominant of another chord, resolves by falling a fifth, or by stepping
   up into the key from its major third to its fourth, its fifth to its sixth, or its minor seventh
   to its tonic. A dominant seventh may also fall a semitone. A suspension resolves on its own root.
