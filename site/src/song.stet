@@ -1,6 +1,9 @@
 // All that a person has entered. Its chords aren't kept here, since they're worked out from this.
+import ./harmony/agreement { totals_agree }
 import ./harmony/cost { HalfBar, half_bars }
 import ./harmony/harmonizer { Harmonizer, Version, keeps_pins, loop_cost }
+import ./harmony/preferences { Style }
+import ./harmony/stated
 import ./music/chord { Chord }
 import ./music/key { Key, estimate_key }
 import ./music/melody { Length, Melody, max_bars, steps_per_bar }
@@ -83,17 +86,32 @@ pub fn Song.clear_pins(edit self) {
 }
 
 pub fn Song.version(self, harmonizer: Harmonizer) -> Version {
+  require harmonizer.taste.key == @key()
+
   // There's a chord for each half bar, and each pinned chord is in its place.
   claim result.chords.size == 2 * @bars
   claim every i, chord in result.chords { @pins[i] is none or @pins[i] == chord }
 
-  // No other chords that keep the pins cost less.
-  claim result.cost == loop_cost(harmonizer.taste, @half_bars(), result.chords, 0)
+  // Its cost is the one that the help states, and no other chords that keep the pins cost less.
+  claim result.cost == @stated_cost(harmonizer.taste.style, result.chords)
   claim every other: List<Chord> {
     if keeps_pins(@pins[..2 * @bars], other) {
-      result.cost <= loop_cost(harmonizer.taste, @half_bars(), other, 0)
+      result.cost <= @stated_cost(harmonizer.taste.style, other)
     }
   }
 
-  harmonizer.harmonize(@half_bars(), @pins[..@half_bar_count()])
+  tune = @half_bars()
+  prove every chords: List<Chord> {
+    if chords.size == tune.size {
+      loop_cost(harmonizer.taste, tune, chords, 0) == @stated_cost(harmonizer.taste.style, chords)
+    }
+  } by {
+    totals_agree(harmonizer.taste, @heard(), tune, chords, 0)
+  }
+
+  harmonizer.harmonize(tune, @pins[..@half_bar_count()])
+}
+
+pub spec fn Song.stated_cost(self, style: Style, chords: [Chord]) -> Int {
+  stated.total_cost(@key(), style, @heard(), chords)
 }

@@ -4,7 +4,7 @@
 // change both. If a word of the help changes, so does this.
 import ../music/chord { Chord }
 import ../music/key { Key, Mode }
-import ../music/melody { Melody, Pitch }
+import ../music/melody { Melody, Pitch, max_steps }
 import ./preferences { Charge, Style }
 
 // How many semitones it is from `low` up to `high`, leaving out octaves.
@@ -179,4 +179,25 @@ pub spec fn note_price(key: Key, style: Style, chord: Chord, pitch: Pitch?) -> I
   opaque
 
   if pitch is some(it) { price(note_row(key, chord, it), style) } else { 0 }
+}
+
+// "Those are for each eighth note that sounds."
+pub spec fn eighth_cost(key: Key, style: Style, melody: Melody, chord: Chord, eighth: Int) -> Int {
+  if eighth < 0 or eighth >= max_steps { return 0 }
+  times_counted(eighth) * note_price(key, style, chord, melody.pitch_at(eighth))
+}
+
+// "A chord costs points for how it holds the melody, for what it is, and for how it follows the one
+// before. The first chord follows the last, since the tune loops."
+pub spec fn total_cost(key: Key, style: Style, melody: Melody, chords: [Chord]) -> Int {
+  range_list(0, chords.size).sum(i => share(key, style, melody, chords, i))
+}
+
+// One half bar's part of that, with the move that leaves it.
+pub spec fn share(key: Key, style: Style, melody: Melody, chords: [Chord], i: Int) -> Int {
+  if i < 0 or i >= chords.size { return 0 }
+  next = if i + 1 < chords.size { chords[i + 1] } else { chords[0] }
+  range_list(4 * i, 4 * i + 4).sum(eighth => eighth_cost(key, style, melody, chords[i], eighth))
+    + chord_cost(key, style, chords[i], expects_home(key, melody, i))
+    + moving_cost(key, style, chords[i], next, i % 2 == 1)
 }
