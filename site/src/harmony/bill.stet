@@ -19,6 +19,14 @@ pub fn Setting.at(taste: Taste, tune: [HalfBar], chords: [Chord], index: Size) -
 pub data Bill { melody: List<Item>, chord: List<Item>, arriving: List<Item>, leaving: List<Item> }
 
 pub fn Setting.bill(self, chord: Chord) -> Bill {
+  // The bill leaves nothing out, and has nothing twice.
+  claim (result.melody + result.chord).sum(item => item.points)
+    == @taste.stated_placing(@half_bar, chord)
+  claim result.arriving.sum(item => item.points)
+    == @taste.stated_moving(@before, chord, @starts_bar)
+  claim result.leaving.sum(item => item.points)
+    == @taste.stated_moving(chord, @after, not @starts_bar)
+
   placing = @taste.placing(@half_bar, chord)
   Bill {
     melody: placing.filter(item => item.charge.topic == :melody),
