@@ -1,4 +1,9 @@
 import codec
+import ../music/chord { Chord }
+import ../music/melody { Melody, Note }
+import ../song { Tempo }
+import ./arrangement { Pattern, arrange }
+import ./midi_helpers { read_midi }
 
 // These are examples from the MIDI file specification.
 expect [0, 0x7f, 0x80, 0x2000, 0x4000].map(n => codec.hex(variable_length(n)))
@@ -18,4 +23,28 @@ test "a repeated note over a bass note is written byte for byte" {
     4d54726b 00000015 00ff030462617373 00923044 8140823044 00ff2f00
     """
   expect codec.hex(write(sounds, 120)) == expected.words().list().join("")
+}
+
+test "any melody reads back unaltered, over its chords and at its tempo" (
+  notes: List<Note>,
+  chords: List<Chord>,
+  pattern: Pattern,
+  tempo: Tempo,
+) {
+  var melody = Melody()
+  for note in notes { melody.add(note) }
+  file = read_midi(write(arrange(melody, chords, pattern), tempo))
+  expect file.microseconds_a_beat == 60_000_000 / tempo
+  expect file.part("lead")
+    == melody.notes.map(note => (Int(note.start), Int(note.length), Int(note.pitch)))
+  if pattern == :silent {
+    expect file.notes.size == melody.notes.size
+    return
+  }
+
+  for i, chord in chords {
+    expect file.harmony(i) == Set.of(chord.tones().map(tone => Int(tone)))
+  }
+
+  expect file.part("bass").map(note => note.2 % 12) == chords.map(chord => Int(chord.root))
 }
