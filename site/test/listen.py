@@ -1,0 +1,186 @@
+#!/usr/bin/env python3
+"""Plays tunes on the built page in Chromium, and measures the samples that reach the speakers.
+
+A page test can't do this, since its own lines run outside the browser.
+"""
+import array
+import cmath
+import http.server
+import json
+import math
+import os
+import pathlib
+import queue
+import shutil
+import signal
+import subprocess
+import tempfile
+import threading
+
+RATE = 44100
+SITE = pathlib.Path(os.environ["SITE"])
+RECORDER = pathlib.Path(__file__).with_name("record.js").read_text()
+
+# The player starts the loop this many seconds after Play is pressed.
+LEAD_IN = 0.03
+
+
+def start_chromium(address, profile):
+    names = [os.environ.get("CHROME_PATH", ""), "chromium", "chromium-browser", "google-chrome"]
+    program = next(filter(None, map(shutil.which, names)), None)
+    assert program, "Chromium isn't on the PATH"
+    flags = ["--headless", "--no-first-run", "--disable-background-networking", "--disable-gpu",
+             "--disable-background-timer-throttling", f"--user-data-dir={profile}"]
+    if os.environ.get("STET_NO_BROWSER_SANDBOX") == "1":
+        flags.append("--no-sandbox")
+    return subprocess.Popen([program, *flags, address], start_new_session=True,
+                            stdout=subprocess.DEVNULL, stderr=subprocess.DEVNULL)
+
+
+def record(tune, seconds, presses=((0, "Play"),)):
+    """Opens a tune's link, presses buttons at these times, and returns the left and right sound."""
+    plan = json.dumps({"rate": RATE, "seconds": seconds, "presses": presses})
+    page = (SITE / "index.html").read_text()
+    page = page.replace("<head>", f"<head><script>{RECORDER}\nrecord({plan})</script>", 1)
+    posts = queue.Queue()
+
+    class Handler(http.server.SimpleHTTPRequestHandler):
+        def __init__(self, *args):
+            super().__init__(*args, directory=SITE)
+
+        def do_GET(self):
+            if not self.path.startswith("/?"):
+                return super().do_GET()
+            self.send_response(200)
+            self.send_header("Content-Type", "text/html; charset=utf-8")
+            self.end_headers()
+            self.wfile.write(page.encode())
+
+        def do_POST(self):
+            body = self.rfile.read(int(self.headers["Content-Length"]))
+            self.send_response(204)
+            self.end_headers()
+            posts.put((self.path, body))
+
+        def log_message(self, *args):
+            pass
+
+    with (http.server.ThreadingHTTPServer(("127.0.0.1", 0), Handler) as server,
+          tempfile.TemporaryDirectory(ignore_cleanup_errors=True) as profile):
+        threading.Thread(target=server.serve_forever, daemon=True).start()
+        browser = start_chromium(f"http://127.0.0.1:{server.server_port}/?tune={tune}", profile)
+        try:
+            path, body = posts.get(timeout=120)
+        finally:
+            os.killpg(browser.pid, signal.SIGKILL)
+            browser.wait()
+            server.shutdown()
+
+    assert path == "/sound", body.decode()
+    samples = array.array("f", body)
+    assert len(samples) == 2 * RATE * seconds
+    return samples[:RATE * seconds], samples[RATE * seconds:]
+
+
+def between(sound, start, end):
+    """The samples between two times, in seconds since the loop began."""
+    return sound[round((LEAD_IN + start) * RATE):round((LEAD_IN + end) * RATE)]
+
+
+def loudness(sound):
+    return math.sqrt(sum(sample * sample for sample in sound) / len(sound))
+
+
+def strengths(sound, pitches):
+    """The amplitude of each of these MIDI pitches, by a Fourier transform with a Hann window."""
+    faded = [sample * math.sin(math.pi * i / len(sound)) ** 2 for i, sample in enumerate(sound)]
+    found = {}
+    for pitch in pitches:
+        turn, total = cmath.rect(1, math.tau * 440 * 2 ** ((pitch - 69) / 12) / RATE), 0
+        for sample in faded:
+            total = total * turn + sample
+        found[pitch] = 4 * abs(total) / len(sound)
+    return found
+
+
+def strongest(sound, pitches):
+    found = strengths(sound, pitches)
+    return max(found, key=found.get)
+
+
+def every_pitch_of_the_roll_sounds_in_tune():
+    letters = "C Cs D Ds E F Fs G Gs A As B".split()
+
+    # The tune leaps, so that no note is measured in the echo of its neighbor.
+    pitches = [55 + 7 * i % 27 for i in range(27)]
+    tune = "_".join(f"{letters[pitch % 12]}{pitch // 12 - 1}-1" for pitch in pitches)
+    sound, _ = record(f"4.75.silent...{tune}", 11)
+    for i, pitch in enumerate(pitches):
+        note = between(sound, 0.4 * i + 0.1, 0.4 * i + 0.35)
+        heard = strongest(note, [*range(43, 94), pitch - 0.1, pitch + 0.1])
+        assert heard == pitch, f"{pitch} sounds as {heard}"
+
+
+def notes_start_and_end_on_time():
+    # Each eighth lasts a quarter of a second, so the loop comes round after four.
+    for sound in record("2.120.silent...C4-2_C4-2_r-2_G4-6_r-3_E5-1", 5):
+        rhythm = ""
+        for eighth in range(19):
+            before = loudness(between(sound, eighth / 4 - 0.015, eighth / 4))
+            after = loudness(between(sound, eighth / 4 + 0.015, eighth / 4 + 0.03))
+            later = loudness(between(sound, eighth / 4 + 0.15, eighth / 4 + 0.2))
+            if later > 0.05:
+                rhythm += "x" if after > 1.3 * before else "-"
+            else:
+                rhythm += "." if later < 0.01 else "?"
+        assert rhythm == "x-x-..x-----...xx-x", rhythm
+
+
+def each_kind_of_chord_sounds_its_own_notes_and_no_others():
+    # These are C, Am, G7, Fmaj7, Dm7, Em6, A♭sus4, Bdim and C♯m7♭5, in the order of a link's kinds.
+    chords = [[0, 4, 7], [9, 0, 4], [7, 11, 2, 5], [5, 9, 0, 4], [2, 5, 9, 0], [4, 7, 11, 1],
+              [8, 1, 3], [11, 2, 5], [1, 4, 7, 11]]
+    pins = "_".join(f"{i}-{12 * i + notes[0]}" for i, notes in enumerate(chords))
+    sound, _ = record(f"5.120.held.0.{pins}.", 9)
+    for i, notes in enumerate(chords):
+        found = strengths(between(sound, i + 0.3, i + 0.9), range(40, 65))
+        heard = [pitch for pitch in found if found[pitch] > 0.03]
+        assert {pitch % 12 for pitch in heard} == set(notes), f"{notes} sounds as {heard}"
+        assert heard[0] % 12 == notes[0], f"{notes} has {heard[0]} in the bass"
+        assert all(found[pitch] < 0.01 for pitch in found if pitch % 12 not in notes), found
+
+
+def the_melody_is_heard_over_each_version():
+    tune = "4.120.flowing...F4-2_F4-2_C5-2_C5-2_D5-2_D5-2_C5-4_As4-2_As4-2_A4-2_A4-2_G4-2_G4-2_F4-4"
+    sound, _ = record(tune, 8, [(0, "Play"), (2.5, "Wistful"), (5.5, "Adventurous")])
+    beats = [between(sound, i / 2 + 0.1, i / 2 + 0.3) for i in range(16)]
+    melody = [strongest(beat, range(53, 82)) for beat in beats]
+    assert melody == [65, 65, 72, 72, 74, 74, 72, 72, 70, 70, 69, 69, 67, 67, 65, 65], melody
+
+    # The chords are F F B♭ from the plain version, Cm Gm Dm from the next, and then Edim and an F.
+    bass = [strongest(between(sound, i + 0.3, i + 0.9), range(40, 52)) for i in range(8)]
+    assert bass == [41, 41, 46, 48, 43, 50, 40, 41], bass
+
+
+def the_busiest_sound_is_clean_and_stop_ends_it():
+    for sound in record("1.180.held..." + "G3-1_" * 8, 5, [(0, "Play"), (3.3, "Stop")]):
+        peak = max(map(abs, sound))
+        assert 0.3 < peak < 1, f"the peak is {peak}"
+        drift = sum(between(sound, 0, 3)) / (3 * RATE)
+        assert abs(drift) < 0.001, f"the wave is off center by {drift}"
+
+        # A chord was due just after Stop, and had been handed over. Only the room's echo is left.
+        playing = loudness(between(sound, 2, 3))
+        assert loudness(between(sound, 3.45, 3.6)) < playing / 10, "it plays on after Stop"
+        assert loudness(between(sound, 4.7, 4.9)) < playing / 1000, "the echo doesn't die away"
+
+
+for check in [
+    every_pitch_of_the_roll_sounds_in_tune,
+    notes_start_and_end_on_time,
+    each_kind_of_chord_sounds_its_own_notes_and_no_others,
+    the_melody_is_heard_over_each_version,
+    the_busiest_sound_is_clean_and_stop_ends_it,
+]:
+    check()
+    print("ok:", check.__name__.replace("_", " "))
