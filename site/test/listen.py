@@ -136,6 +136,12 @@ def notes_start_and_end_on_time():
         assert rhythm == "x-x-..x-----...xx-x", rhythm
 
 
+def a_note_sounds_the_same_each_time():
+    sound, _ = record("1.120.silent...C4-2_r-2_C4-2", 6)
+    levels = [strengths(between(sound, i + 0.15, i + 0.4), [60])[60] for i in range(6)]
+    assert max(levels) < 1.05 * min(levels), levels
+
+
 def each_kind_of_chord_sounds_its_own_notes_and_no_others():
     # These are C, Am, G7, Fmaj7, Dm7, Em6, A♭sus4, Bdim and C♯m7♭5, in the order of a link's kinds.
     chords = [[0, 4, 7], [9, 0, 4], [7, 11, 2, 5], [5, 9, 0, 4], [2, 5, 9, 0], [4, 7, 11, 1],
@@ -178,6 +184,7 @@ def the_busiest_sound_is_clean_and_stop_ends_it():
 for check in [
     every_pitch_of_the_roll_sounds_in_tune,
     notes_start_and_end_on_time,
+    a_note_sounds_the_same_each_time,
     each_kind_of_chord_sounds_its_own_notes_and_no_others,
     the_melody_is_heard_over_each_version,
     the_busiest_sound_is_clean_and_stop_ends_it,

@@ -31,9 +31,18 @@ pub fn play_note(output: AudioNode, voice: Voice, pitch: Int, start: F64, second
 
   carrier.connect(envelope(output.context, instrument, start, start + seconds)).connect(output)
   for oscillator in [carrier, modulator] {
-    oscillator.start(start)
+    oscillator.start(block_start(output.context, start))
     oscillator.stop(start + seconds + 8.0 * release_seconds)
   }
+}
+
+const samples_per_block = 128.0
+
+// Web Audio makes its sound in blocks. Chromium puts the wobble out of step with a wave that starts
+// partway through one, which changes the note's loudness and tone. So the waves start with the
+// block, and the envelope keeps them silent until the note is due.
+fn block_start(context: BaseAudioContext, time: F64) -> F64 {
+  (time * context.sample_rate / samples_per_block).floor() * samples_per_block / context.sample_rate
 }
 
 // A note is let go a little early, so that a repeat of it is heard as a new one.
