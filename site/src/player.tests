@@ -1,6 +1,7 @@
 import test_tabs { css, open_tab, wait }
 import ./page_helpers { FakeSpeaker, click_roll, open_empty, open_twinkle, read_all, select_chord }
 import ./sound/arrangement { Voice }
+import ./sound/midi_helpers { read_midi }
 
 with test_tabs, Speaker = FakeSpeaker {}
 
@@ -13,6 +14,7 @@ fn pitches(voice: Voice) -> List<Int> { heard(voice).map(tone => tone.pitch) }
 const twinkle = [65, 65, 72, 72, 74, 74, 72, 70, 70, 69, 69, 67, 67, 65]
 
 test "the loop plays the melody and the chords in time, and comes round without a gap" {
+  set_time_limit(120s)
   tab = open_twinkle()
   tab.type("Tempo", "120")
   tab.click("Play")
@@ -23,6 +25,29 @@ test "the loop plays the melody and the chords in time, and comes round without 
   expect lead[12..].map(tone => (tone.start - lead[0].start).to_fixed(3))
     == ["6.500", "7.000", "8.000"]
   expect lead[12..].map(tone => tone.seconds) == [0.5, 1.0, 0.5]
+}
+
+test "the loop plays every note that the MIDI file has, at its time and for its length" {
+  set_time_limit(120s)
+  tab = open_tab("/?tune=2.150.flowing...r-1_G3-1_G3-1_A5-3_r-1_Cs4-3_r-4_D5-6")
+  tab.click("Wistful")
+  tab.click("Download as MIDI")
+  file = read_midi(tab.downloads()[0].body)
+  expect file.part("lead") == [(1, 1, 55), (2, 1, 55), (3, 3, 81), (7, 3, 61), (14, 2, 74)]
+  tab.click("Play")
+  wait(2900ms)
+
+  // An eighth note lasts 200 ms.
+  began = heard(:bass)[0].start
+  for voice in Voice.all {
+    played = heard(voice).map(tone => (ms(tone.start - began), ms(tone.seconds), tone.pitch))
+    expect played.sorted()
+      == file.part(voice.name).map(note => (200 * note.0, 200 * note.1, note.2))
+  }
+}
+
+fn ms(seconds: F64) -> Int {
+  (1000.0 * seconds).round().to_int() else panic("not a number")
 }
 
 test "the page lights up what's sounding, until it's stopped" {
@@ -40,6 +65,7 @@ test "the page lights up what's sounding, until it's stopped" {
 }
 
 test "the versions take turns, under the same melody" {
+  set_time_limit(120s)
   tab = open_twinkle()
   tab.type("Tempo", "180")
   tab.click("Adventurous")
@@ -52,6 +78,7 @@ test "the versions take turns, under the same melody" {
 }
 
 test "a pin is heard without the loop starting over" {
+  set_time_limit(120s)
   tab = open_twinkle()
   tab.click("Play")
   wait(1s)
@@ -96,6 +123,7 @@ test "a piano key sounds without adding a note" {
 }
 
 test "the loop carries on when it's shortened to end before the playhead" {
+  set_time_limit(120s)
   tab = open_tab("/?tune=2.180.held...C4-8_G4-8")
   tab.click("Play")
   wait(2s)

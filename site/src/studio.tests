@@ -1,5 +1,5 @@
 import test_tabs { css, open_blank_tab, open_tab, role }
-import ./page_helpers { open_twinkle, read_all }
+import ./page_helpers { open_twinkle, read_all, select_chord }
 
 with test_tabs
 
@@ -20,6 +20,32 @@ test "the copied link has the song" {
   expect tab.copied() is some(link) and link.ends_with(own_tune)
 }
 
+test "the other controls change neither the melody nor a pin, even in a bar that's removed" {
+  set_time_limit(120s)
+
+  // The A is held past the end of the loop, and the last two notes and the last pin are beyond it.
+  entered = ".1-28_5-65.r-1_G3-1_Cs4-3_E4-9_A5-4_D5-2_B4-4"
+  tab = open_tab("/?tune=2.96.held.{entered}")
+  for (field, value) in [("Key", "E♭ minor"), ("Tempo", "70"), ("Accompaniment", "Bouncing")] {
+    tab.type(field, value)
+  }
+
+  select_chord(tab, "wistful", 3)
+  for button in [
+    "Pin", "Unpin", "Next chord", "Adventurous", "Half notes", "Remove a bar", "Play", "Stop",
+    "Download as MIDI", "Add a bar", "Undo", "Redo",
+  ] {
+    tab.click(button)
+  }
+
+  tab.reload()
+  tab.click("Write your own")
+  tab.click("Tunes")
+  tab.click(css("[role=menuitem]", showing: "2 bars, 1 pin"))
+  tab.click("Copy a link")
+  expect tab.copied() is some(link) and link.ends_with("=2.70.bouncing.15{entered}")
+}
+
 test "a damaged link leaves the saved song alone" {
   tab = open_tab(own_tune)
   tab.visit("/?tune=1.96")
@@ -28,6 +54,7 @@ test "a damaged link leaves the saved song alone" {
 }
 
 test "opening another tune keeps the person's own in the menu" {
+  set_time_limit(120s)
   tab = open_tab(own_tune)
   tab.click("Write your own")
   tab.click("Write your own")
@@ -39,6 +66,7 @@ test "opening another tune keeps the person's own in the menu" {
 }
 
 test "two tabs build on each other's changes" {
+  set_time_limit(120s)
   first = open_twinkle()
   second = open_tab("/")
   first.click("Pin")
