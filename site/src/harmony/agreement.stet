@@ -60,8 +60,6 @@ proof fn holdings_agree(
     holdings_agree(taste, melody, chord, count - 1, from, last.start)
     note_agrees(taste, melody, chord, last)
     rest_is_free(taste, melody, chord, last.end(), to)
-  } else {
-    rest_is_free(taste, melody, chord, from, to)
   }
 }
 
@@ -81,6 +79,4 @@ proof fn note_agrees(taste: Taste, melody: Melody, chord: Chord, note: Note) {
 proof fn rest_is_free(taste: Taste, melody: Melody, chord: Chord, from: Int, to: Int) {
   require every note in melody.notes { note.end() <= from or to <= note.start }
   claim eighths_cost(taste, melody, chord, from, to) == 0
-
-  prove every step in from..to { melody.pitch_at(step) is none }
 }
