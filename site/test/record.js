@@ -1,6 +1,6 @@
 // listen.py puts this ahead of the built page's own script. It gives the page an audio context that
-// renders to memory, presses buttons at set times, and posts what came out. The sound's clock stands
-// still while the page works, so a slow machine records the same thing.
+// renders to memory, presses buttons at set times, and posts what came out. The sound's clock
+// stands still while the page works, so a slow machine records the same thing.
 function record({ rate, seconds, presses }) {
   const ticksASecond = 10
   const sleep = ms => new Promise(wake => setTimeout(wake, ms))

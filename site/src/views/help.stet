@@ -36,8 +36,9 @@ pub view Help(on.close) {
       "on its own roots."
     </p>
     <p class="muted">
-      "Home is the key's own triad on the tonic, alone or with a seventh from the key. It's expected "
-      "in the first half bar, and in the one where the tune's last note starts, if that's the tonic."
+      "Home is the key's own triad on the tonic, alone or with a seventh from the key. It's "
+      "expected in the first half bar, and in the one where the tune's last note starts, if that's "
+      "the tonic."
     </p>
     <Prices topic={:motion}/>
     <p class="muted">"Of those, a held chord pays only for being held."</p>
@@ -45,7 +46,8 @@ pub view Help(on.close) {
       "A dominant seventh, or the dominant of another chord, resolves by falling a fifth, or by "
       "stepping up into the key from its major third to its fourth, its fifth to its sixth, or its "
       "minor seventh to its tonic. A dominant seventh may also fall a semitone. A suspension "
-      "resolves on its own root. A diminished fifth rises a semitone, and m7♭5 may also fall a fifth."
+      "resolves on its own root. A diminished fifth rises a semitone, and m7♭5 may also fall a "
+      "fifth."
     </p>
     <h3>"Keys"</h3>
     <shortcuts.Sheet commands={commands.commands}/>
