@@ -65,6 +65,17 @@ test "opening another tune keeps the person's own in the menu" {
   expect read_all(tab, ".note") == "A B"
 }
 
+test "a song that has pins but no notes yet is kept in the menu too" {
+  set_time_limit(120s)
+  tab = open_tab("/?tune=1.96.held..0-21_1-28.")
+  tab.click("Write your own")
+  tab.reload()
+  tab.click("Tunes")
+  expect tab.texts(role(:menuitem))[5..] == ["Am E7 · 1 bar, 2 pins"]
+  tab.click("Am E7 · 1 bar, 2 pins")
+  expect read_all(tab, ".chosen .pinned .symbol") == "Am E7"
+}
+
 test "two tabs build on each other's changes" {
   set_time_limit(120s)
   first = open_twinkle()
