@@ -13,6 +13,11 @@ pub Shelf is Json
 
 // Keeps a song that's being closed, unless there's nothing of the person's own in it.
 pub fn Shelf.put_away(edit self, song: Song) {
+  // A song with any note or pin is kept, even in a removed bar, unless it's a sample as it came.
+  spec has_work = song.melody.notes.size > 0 or any pin in song.pins { pin is not none }
+  spec is_sample = any sample in Sample.all { Song.of_sample(sample) == song }
+  claim if has_work and not is_sample { @earlier.first() == encode(song) } else { self == old self }
+
   if song.melody.notes.is_empty() or Sample.all.any(sample => Song.of_sample(sample) == song) {
     return
   }
