@@ -1,7 +1,7 @@
 // What the browser keeps: the song that's open, and the person's earlier ones.
 import json { Json }
 import ./music/samples { Sample }
-import ./music/spelling { name_in_key }
+import ./music/spelling { chord_name, name_in_key }
 import ./song { Song }
 import ./song_code { decode, encode }
 
@@ -18,9 +18,8 @@ pub fn Shelf.put_away(edit self, song: Song) {
   spec is_sample = any sample in Sample.all { Song.of_sample(sample) == song }
   claim if has_work and not is_sample { @earlier.first() == encode(song) } else { self == old self }
 
-  if song.melody.notes.is_empty() or Sample.all.any(sample => Song.of_sample(sample) == song) {
-    return
-  }
+  is_blank = song.melody.notes.is_empty() and song.pins.all(pin => pin is none)
+  if is_blank or Sample.all.any(sample => Song.of_sample(sample) == song) { return }
 
   code = encode(song)
   @earlier.retain(other => other != code)
@@ -30,10 +29,15 @@ pub fn Shelf.put_away(edit self, song: Song) {
 
 pub fn Shelf.earlier_songs(self) -> List<Song> { @earlier.filter_map(code => decode(code)) }
 
-// A person's songs have no titles, so one is known by how it begins.
+// A person's songs have no titles, so one is known by its first notes, or failing those its pins.
 pub fn describe(song: Song) -> Text {
-  notes = song.melody.notes
-  names = notes[..min(notes.size, 6)].map(note => name_in_key(song.key(), note.pitch).text())
+  key = song.key()
+  var names = song.melody.notes.map(note => name_in_key(key, note.pitch).text())
+  if names.is_empty() {
+    names = song.pins.filter_map(pin => pin.map(it => chord_name(key, it)))
+  }
+
+  names.truncate(6)
   pins = if song.pin_count() > 0 { ", {song.pin_count().with_noun("pin", "pins")}" } else { "" }
   "{names.join(" ")} · {song.bars.with_noun("bar", "bars")}{pins}"
 }

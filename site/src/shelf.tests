@@ -1,4 +1,4 @@
-import ./helpers { tune }
+import ./helpers { chord_named, tune }
 
 test "the shelf keeps the twenty newest songs, each once" {
   var shelf = Shelf {}
@@ -7,4 +7,14 @@ test "the shelf keeps the twenty newest songs, each once" {
   shelf.put_away(Song.of_sample(:twinkle))
   tempos = shelf.earlier_songs().map(song => song.tempo)
   expect tempos.size == 20 and tempos[..3] == [88, 89, 87]
+}
+
+test "a song is known by its first six notes, or by its pins if it has none" {
+  var song = Song { bars: 1 }
+  song.toggle_pin(7, chord_named("Fm6"))
+  expect describe(song) == "Fm6 · 1 bar"
+  song.toggle_pin(0, chord_named("Am"))
+  expect describe(song) == "Am Fm6 · 1 bar, 1 pin"
+  song.melody = tune("C4-1 D4-1 E4-1 F4-1 G4-1 A4-1 B4-1 C5-1")
+  expect describe(song) == "C D E F G A · 1 bar, 1 pin"
 }
