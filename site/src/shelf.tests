@@ -18,3 +18,15 @@ test "a song is known by its first six notes, or by its pins if it has none" {
   song.melody = tune("C4-1 D4-1 E4-1 F4-1 G4-1 A4-1 B4-1 C5-1")
   expect describe(song) == "C D E F G A · 1 bar, 1 pin"
 }
+
+test "going back and forth between two tunes doesn't push a third out" {
+  third = Song { melody: tune("G3-8") }
+  var shelf = Shelf {}
+  shelf.put_away(third)
+  for tempo in 100..110 {
+    shelf.put_away(Song { melody: tune("A4-8"), tempo })
+    shelf.put_away(Song { melody: tune("B4-8"), tempo })
+  }
+
+  expect shelf.earlier_songs().has(third)
+}
