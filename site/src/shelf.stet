@@ -18,6 +18,9 @@ pub fn Shelf.put_away(edit self, song: Song) {
   spec is_sample = any sample in Sample.all { Song.of_sample(sample) == song }
   claim if has_work and not is_sample { @earlier.first() == encode(song) } else { self == old self }
 
+  // Keeping one song never costs another its place.
+  claim every kept in old @earlier { @earlier.has(kept) }
+
   is_blank = song.melody.notes.is_empty() and song.pins.all(pin => pin is none)
   if is_blank or Sample.all.any(sample => Song.of_sample(sample) == song) { return }
 
