@@ -5,8 +5,6 @@ import ./music/spelling { chord_name, name_in_key }
 import ./song { Song }
 import ./song_code { decode, encode }
 
-const max_earlier = 20
-
 // Each song is kept as its code, and the newest is first.
 pub data Shelf { current: Text = "", earlier: List<Text> = [] }
 pub Shelf is Json
@@ -27,7 +25,6 @@ pub fn Shelf.put_away(edit self, song: Song) {
   code = encode(song)
   @earlier.retain(other => other != code)
   @earlier.insert(0, code)
-  @earlier.truncate(max_earlier)
 }
 
 pub fn Shelf.earlier_songs(self) -> List<Song> { @earlier.filter_map(code => decode(code)) }

@@ -76,6 +76,18 @@ test "a song that has pins but no notes yet is kept in the menu too" {
   expect read_all(tab, ".chosen .pinned .symbol") == "Am E7"
 }
 
+test "the oldest of many tunes can be reached in the menu" {
+  set_time_limit(120s)
+  codes = List.filled_by(60, i => `"1.` + "{60 + i}" + `.held...C4-2"`) + [`"1.96.held...G3-8"`]
+  tab = open_blank_tab()
+  tab.store(:local, "songs", `{"current":"1.96.held...A4-8","earlier":[` + codes.join(",") + "]}")
+  tab.visit("/")
+  tab.click("Write your own")
+  tab.click("Tunes")
+  tab.click("G · 1 bar")
+  expect read_all(tab, ".note") == "G G"
+}
+
 test "two tabs build on each other's changes" {
   set_time_limit(120s)
   first = open_twinkle()
