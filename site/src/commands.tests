@@ -1,4 +1,4 @@
-import test_tabs { css }
+import test_tabs { css, open_tab }
 import ./page_helpers { click_roll, measure, open_empty, open_twinkle, point, read_all }
 
 with test_tabs
@@ -49,6 +49,15 @@ test "the cursor stays on a note as it shrinks" {
   }
 
   expect measure(tab, ".note.aimed") == [(1, 1, 60)]
+}
+
+test "a note that's stretched and raised at the loop's end comes back whole with its bar" {
+  tab = open_tab("/?tune=1.96.held...C4-12")
+  tab.focus(css(".roll"))
+  for key in ["shift+right", "shift+up"] { tab.press(key) }
+  expect tab.count(css(".note.aimed")) == 2
+  for _ in 0..3 { tab.click("Add a bar") }
+  expect measure(tab, ".note") == [(0, 4, 61), (4, 4, 61), (8, 4, 61)]
 }
 
 test "a held key pins once" {

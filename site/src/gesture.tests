@@ -44,6 +44,15 @@ test "a note's tail stretches it, or shrinks it down to one step" {
   expect after("r-2 C4-2", [tail, c(0)]) == "r-2_C4-1"
 }
 
+test "a note that's held into a removed bar keeps that part when it's moved or pulled" {
+  expect after("r-6 C4-6", [c(6), d(6)]) == "r-6_D4-6"
+  expect after("r-6 C4-6", [c(6), c(3)]) == "r-3_C4-6"
+  expect after("r-6 C4-6", [c(6), c(7)]) == "r-6_C4-6"
+  tail = Spot { ..c(7), is_near_end: true }
+  expect after("r-6 C4-6", [tail, c(7)]) == "r-6_C4-6"
+  expect after("r-6 C4-6", [tail, c(6)]) == "r-6_C4-1"
+}
+
 test "no press or drag reaches a note in a bar that has been removed" {
   melody = each("r-8 E4-4", "C4-8 E4-4", "C4-3 D4-2 r-1 C4-2 E4-4")
   hidden = Note { start: 8, length: 4, pitch: 64 }
