@@ -32,7 +32,9 @@ pub fn Gesture.begin(song: Song, at: Spot, usual_length: Length) -> Gesture {
   // A press takes hold of a note just when it's on one, and never of a note somewhere else.
   claim (result.grip != :nothing) == (song.heard().pitch_at(at.step) == at.pitch)
   claim result.note.covers(at.step) and result.note.pitch == at.pitch
-  claim result.grip == :nothing or song.heard().notes.has(result.note)
+
+  // It holds the whole note as it was entered, with any part that's in a removed bar.
+  claim result.grip == :nothing or song.melody.notes.has(result.note)
 
   if song.heard().note_at(at.step) is some(note) and note.pitch == at.pitch {
     is_on_tail = at.is_near_end and at.step == note.end() - 1
@@ -63,6 +65,16 @@ pub fn Gesture.outcome(self, steps: Length) -> Note? {
   claim if @grip == :body and result is some(moved) { moved.length == @note.length }
   claim if @grip == :tail and result is some(stretched) {
     stretched.start == @note.start and stretched.pitch == @note.pitch
+  }
+
+  // A tail that's pulled to the loop's end makes its note no shorter.
+  claim if @grip == :tail and @to?.step == steps - 1 and result is some(stretched) {
+    stretched.length >= @note.length
+  }
+
+  // A drag inside the loop reaches no further into the removed bars than its note already did.
+  claim if @from.step < steps and @to is some(to) and to.step < steps and result is some(left) {
+    left.end() <= max(steps, @note.end())
   }
 
   to = @to else return if @grip is :nothing { @note } else { none }
