@@ -31,7 +31,8 @@ live aimed: Gesture? = if @cursor is some(spot) and spot.step < studio.song.step
 
 pub live grip: Grip = @press?.gesture.grip else @aimed?.grip else :nothing
 
-pub live aimed_note: Note? = @aimed?.note
+// As much of the note under the cursor as the roll shows.
+pub live aimed_note: Note? = @aimed?.note.within(0, studio.song.steps())
 
 // The note that a click would add.
 pub live ghost: Note? = if @press is none { @aimed?.outcome(studio.song.steps()) } else { none }
@@ -128,11 +129,12 @@ fn enter_note(spot: Spot) {
   @cursor = spot.moved(gesture.note.length, 0, studio.song.steps())
 }
 
-// Pulls a note's tail along, or the whole note up, by a drag from its last step.
+// Pulls a note's tail along, or the whole note up, by a drag from its last step in the loop.
 fn reshape_note(spot: Spot, along: Int, up: Int) {
   found = Gesture.begin(studio.song, spot, @note_value.steps)
   if found.grip is :nothing { return }
-  from = Spot { step: found.note.end() - 1, pitch: spot.pitch, is_near_end: along != 0 }
+  last_step = min(found.note.end(), studio.song.steps()) - 1
+  from = Spot { step: last_step, pitch: spot.pitch, is_near_end: along != 0 }
   var gesture = Gesture.begin(studio.song, from, @note_value.steps)
   gesture.drag_to(from.moved(along, up, studio.song.steps()))
   studio.change(song => gesture.apply(edit song))

@@ -36,8 +36,10 @@ pub fn Gesture.begin(song: Song, at: Spot, usual_length: Length) -> Gesture {
   // It holds the whole note as it was entered, with any part that's in a removed bar.
   claim result.grip == :nothing or song.melody.notes.has(result.note)
 
-  if song.heard().note_at(at.step) is some(note) and note.pitch == at.pitch {
-    is_on_tail = at.is_near_end and at.step == note.end() - 1
+  if at.step < song.steps()
+      and song.melody.note_at(at.step) is some(note)
+      and note.pitch == at.pitch {
+    is_on_tail = at.is_near_end and at.step == min(note.end(), song.steps()) - 1
     return Gesture { grip: if is_on_tail { :tail } else { :body }, note, from: at }
   }
 
@@ -77,6 +79,7 @@ pub fn Gesture.outcome(self, steps: Length) -> Note? {
     left.end() <= max(steps, @note.end())
   }
 
+  // A note that's held past the loop's end can't go further right, and its tail is at that end.
   to = @to else return if @grip is :nothing { @note } else { none }
   match @grip {
     :nothing => Note {
@@ -86,15 +89,15 @@ pub fn Gesture.outcome(self, steps: Length) -> Note? {
     }
     :body => Note {
       ..@note,
-      start: (@note.start + to.step - @from.step).clamp(0, steps - @note.length),
+      start: (@note.start + to.step - @from.step).clamp(0, max(steps - @note.length, @note.start)),
       pitch: to.pitch,
     }
+    :tail if to.step == steps - 1 and @note.end() > steps => @note
     :tail => Note { ..@note, length: max(1, to.step + 1 - @note.start) }
   }
 }
 
-// Whether this is the melody's note that was pressed, of which the roll may show only a part.
-spec fn Gesture.holds(self, note: Note) -> Bool { @grip != :nothing and note.covers(@note.start) }
+spec fn Gesture.holds(self, note: Note) -> Bool { @grip != :nothing and note == @note }
 
 pub fn Gesture.apply(self, edit song: Song) {
   // Editing the melody never disturbs a pin.
@@ -118,10 +121,6 @@ pub fn Gesture.apply(self, edit song: Song) {
       }
   }
 
-  // The whole note goes, even if some of it is past the end of the loop.
-  if @grip != :nothing and song.melody.note_at(@note.start) is some(whole) {
-    song.melody.remove(whole)
-  }
-
+  if @grip != :nothing { song.melody.remove(@note) }
   if @outcome(song.steps()) is some(note) { song.melody.add(note) }
 }

@@ -54,8 +54,8 @@ test "a note that's held into a removed bar keeps that part when it's moved or p
 }
 
 test "no press or drag reaches a note in a bar that has been removed" {
-  melody = each("r-8 E4-4", "C4-8 E4-4", "C4-3 D4-2 r-1 C4-2 E4-4")
-  hidden = Note { start: 8, length: 4, pitch: 64 }
+  melody = each("r-8 E4-4", "C4-8 E4-4", "C4-3 D4-2 r-1 C4-2 E4-4", "r-5 C4-5 E4-4")
+  hidden = tune(melody).notes.last()
   for from in 0..8 {
     for press in [c(from), d(from), Spot { ..c(from), is_near_end: true }] {
       expect tune(after(melody, [press])).notes.last() == hidden
