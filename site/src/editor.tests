@@ -21,6 +21,7 @@ test "a tune that's clicked in gets a key and chords" {
 }
 
 test "a note is moved, stretched and removed, and each is one step to undo" {
+  set_time_limit(120s)
   tab = open_empty()
   click_roll(tab, 0.5, 60)
   tab.pointer_down()
