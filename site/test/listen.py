@@ -181,6 +181,20 @@ def the_busiest_sound_is_clean_and_stop_ends_it():
         assert loudness(between(sound, 4.7, 4.9)) < playing / 1000, "the echo doesn't die away"
 
 
+def a_held_note_ends_when_its_tune_is_closed():
+    # The new tune's chords are in C major, so they have no C sharp.
+    sound, _ = record("2.50.silent...Cs4-16", 3, [(0, "Play"), (1, "Write your own")])
+    before, after = (strengths(between(sound, at, at + 0.5), [61])[61] for at in (0.4, 2.2))
+    assert after < before / 50, f"it was {before}, and is still {after}"
+
+
+def a_held_note_ends_with_a_loop_that_is_shortened():
+    # The loop now comes round after two seconds, to a second's rest, and then the note again.
+    sound, _ = record("2.120.silent...r-4_G4-12", 4, [(0, "Play"), (1.3, "Remove a bar")])
+    held, rest, again = (loudness(between(sound, at, at + 0.3)) for at in (1.6, 2.6, 3.1))
+    assert held > 0.05 and rest < 0.01 and again > 0.05, (held, rest, again)
+
+
 for check in [
     every_pitch_of_the_roll_sounds_in_tune,
     notes_start_and_end_on_time,
@@ -188,6 +202,8 @@ for check in [
     each_kind_of_chord_sounds_its_own_notes_and_no_others,
     the_melody_is_heard_over_each_version,
     the_busiest_sound_is_clean_and_stop_ends_it,
+    a_held_note_ends_when_its_tune_is_closed,
+    a_held_note_ends_with_a_loop_that_is_shortened,
 ]:
     check()
     print("ok:", check.__name__.replace("_", " "))
