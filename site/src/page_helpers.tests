@@ -60,8 +60,8 @@ pub fn select_chord(tab: BrowserTab, style: Str, number: Int) {
 }
 
 // The real speaker's clock ignores a test's waits. This one moves on by one of the player's naps
-// each time that it's read.
-pub shared type FakeSpeaker { pub time: F64 = 0.0 }
+// each time that it's read. `tones` are those that it was given and hasn't silenced.
+pub shared type FakeSpeaker { pub time: F64 = 0.0, pub tones: List<Tone> = [] }
 
 pub FakeSpeaker is Speaker {
   fn wake(self) -> Bool { true }
@@ -71,6 +71,6 @@ pub FakeSpeaker is Speaker {
     @time
   }
 
-  fn play(self, _tone: Tone) {}
-  fn hush(self) {}
+  fn play(edit self, tone: Tone) { @tones.push(tone) }
+  fn hush(edit self) { @tones.clear() }
 }

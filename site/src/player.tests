@@ -1,5 +1,7 @@
-import test_tabs { css, open_tab, wait }
-import ./page_helpers { FakeSpeaker, click_roll, open_empty, open_twinkle, read_all, select_chord }
+import test_tabs { BrowserTab, css, open_tab, wait }
+import ./page_helpers {
+  FakeSpeaker, click_roll, measure, open_empty, open_twinkle, read_all, select_chord,
+}
 import ./sound/arrangement { Voice }
 import ./sound/midi_helpers { read_midi }
 
@@ -130,4 +132,71 @@ test "the loop carries on when it's shortened to end before the playhead" {
   tab.click("Remove a bar")
   wait(500ms)
   expect pitches(:lead) == [60, 67, 60]
+}
+
+// The pitches that can be heard just now.
+fn sounding(voice: Voice) -> List<Int> {
+  now = Speaker.time
+  tones = Speaker.tones.filter(tone => tone.start <= now < tone.start + tone.seconds)
+  tones.filter(tone => tone.voice == voice).map(tone => tone.pitch)
+}
+
+// The pitch of the note that's lit up in the roll, if there is one.
+fn lit(tab: BrowserTab) -> List<Int> {
+  if tab.count(css(".note.sounding")) == 0 { return [] }
+  [measure(tab, ".note.sounding")[0].2]
+}
+
+// Plays the first second of a loop of four, most of which is one long middle C.
+fn start_long_note() -> BrowserTab {
+  tab = open_tab("/?tune=2.120.held...r-2_C4-14")
+  tab.click("Play")
+  wait(1s)
+  expect sounding(:lead) == [60] and lit(tab) == [60]
+  tab
+}
+
+type Change = close | remove_note | raise_note | remove_bar | speed_up | undo | other_tab
+
+test "whatever changes under a held note, the melody that's heard is the one that's shown" {
+  set_time_limit(120s)
+  change = each(Change.all)
+  tab = start_long_note()
+  tab.focus(css(".roll"))
+  for _ in 0..2 { tab.press("right") }
+  match change {
+    :close => tab.click("Write your own")
+    :remove_note => tab.press("enter")
+    :raise_note => tab.press("shift+up")
+    :remove_bar => tab.click("Remove a bar")
+    :speed_up => tab.type("Tempo", "180")
+    :undo => tab.click("Undo")
+    :other_tab => tab.store(:local, "songs", `{"current":"2.120.held...r-8_G4-8"}`)
+  }
+
+  // The next step or two had already been handed to the speaker.
+  wait(600ms)
+  for _ in 0..10 {
+    expect sounding(:lead).is_empty() or sounding(:lead) == lit(tab)
+    wait(250ms)
+  }
+}
+
+test "a held note carries on when its chords change" {
+  set_time_limit(120s)
+  tab = start_long_note()
+  tab.click("Wistful")
+  tab.click("Pin Fm")
+  wait(2900ms)
+  expect sounding(:lead) == [60] and pitches(:lead).size == 1
+}
+
+test "a tune's chords end when it's closed" {
+  tab = open_tab("/?tune=1.50.held..0-1.")
+  tab.click("Play")
+  wait(300ms)
+  expect sounding(:bass) == [49]
+  tab.click("Write your own")
+  wait(300ms)
+  expect sounding(:bass) == [48]
 }
