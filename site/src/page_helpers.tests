@@ -72,5 +72,12 @@ pub FakeSpeaker is Speaker {
   }
 
   fn play(edit self, tone: Tone) { @tones.push(tone) }
+
+  fn end_lead(edit self, time: F64) {
+    latest = @tones.find_last_where(tone => tone.voice == :lead) else return
+    edit tone = @tones[latest]
+    tone.seconds = min(tone.seconds, time - tone.start)
+  }
+
   fn hush(edit self) { @tones.clear() }
 }

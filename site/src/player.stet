@@ -2,7 +2,7 @@
 import widgets/toasts
 import ./harmony/preferences { Style }
 import ./music/chord { Chord }
-import ./music/melody { Pitch, steps_per_half_bar }
+import ./music/melody { Note, Pitch, steps_per_half_bar }
 import ./sound/arrangement { Sound, accompany, arrange }
 import ./sound/speaker { Speaker, Tone }
 import ./studio
@@ -29,7 +29,7 @@ pub fn toggle() {
     return toasts.show("This browser can't make sound.", kind: :error)
   }
 
-  Speaker.hush()
+  if @is_playing { Speaker.hush() }
   @is_playing = not @is_playing
   @playhead = none
 }
@@ -43,7 +43,8 @@ task play_loop {
   run while @is_playing
   restart on studio.songs_opened
 
-  var next = Cue { step: 0, time: 0.0 }, waiting = List<Cue>()
+  Speaker.hush()
+  var next = Cue { step: 0, time: 0.0 }, waiting = List<Cue>(), held: Note? = none
   loop {
     now = Speaker.now()
 
@@ -57,6 +58,14 @@ task play_loop {
         }
       }
 
+      // The speaker was given the whole of a note, which an edit or a new tempo may have outdated.
+      note = studio.melody.note_at(next.step)
+      if held is some(last) and not carries_on(last, note, next.step) {
+        Speaker.end_lead(next.time)
+      }
+
+      held = note
+
       play(@sounds.filter(sound => sound.start == next.step), next)
       waiting.push(next)
       next = Cue { step: next.step + 1, time: next.time + @step_seconds }
@@ -66,6 +75,11 @@ task play_loop {
     waiting.retain(cue => cue.time > now)
     await sleep(25ms)
   }
+}
+
+// Whether the note on this step is still the last step's, though its length may have changed.
+fn carries_on(last: Note, note: Note?, step: Int) -> Bool {
+  note?.start == last.start and note?.pitch == last.pitch and step > last.start
 }
 
 fn play(sounds: [Sound], cue: Cue) {

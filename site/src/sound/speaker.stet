@@ -12,13 +12,16 @@ pub port Speaker {
   now() -> F64
   play(tone: Tone)
 
+  // Ends the lead's latest tone by this time.
+  end_lead(time: F64)
+
   // Silences what's sounding, and what's due to.
   hush()
 }
 
 // A browser allows sound only after a click or a key press, so this is made for the first note.
-// Notes go into `channel`, which can be cut off and replaced.
-data Rig { context: AudioContext, room: AudioNode, channel: GainNode }
+// Notes go into `channel`, which can be cut off and replaced. `lead` is the lead's latest note.
+data Rig { context: AudioContext, room: AudioNode, channel: GainNode, lead: GainNode? = none }
 
 var rig: Rig? = none
 
@@ -28,6 +31,7 @@ pub BrowserSpeaker is Speaker {
   fn wake(self) -> Bool { wake_rig() }
   fn now(self) -> F64 { rig_time() }
   fn play(self, tone: Tone) { play_tone(tone) }
+  fn end_lead(self, time: F64) { let_lead_go(time) }
   fn hush(self) { replace_channel() }
 }
 
@@ -49,8 +53,13 @@ fn rig_time() -> F64 {
 
 fn play_tone(tone: Tone) {
   if @rig is some(rig) {
-    synth.play_note(rig.channel, tone.voice, tone.pitch, tone.start, tone.seconds)
+    note = synth.play_note(rig.channel, tone.voice, tone.pitch, tone.start, tone.seconds)
+    if tone.voice is :lead { @rig = Rig { ..rig, lead: note } }
   }
+}
+
+fn let_lead_go(time: F64) {
+  if @rig?.lead is some(note) { synth.let_go(note, time) }
 }
 
 // A sudden cut would click, so the old channel fades.

@@ -18,7 +18,8 @@ const release_seconds = 0.05
 
 fn frequency_of(pitch: Int) -> F64 { 440.0 * (2.0).pow(F64(pitch - 69) / 12.0) }
 
-pub fn play_note(output: AudioNode, voice: Voice, pitch: Int, start: F64, seconds: F64) {
+// Returns the note's envelope, by which it can be let go sooner.
+pub fn play_note(output: AudioNode, voice: Voice, pitch: Int, start: F64, seconds: F64) -> GainNode {
   (instrument, frequency) = (instrument_for(voice), frequency_of(pitch))
   carrier = OscillatorNode(output.context, frequency: frequency)
   modulator = OscillatorNode(output.context, frequency: frequency * instrument.ratio)
@@ -29,11 +30,14 @@ pub fn play_note(output: AudioNode, voice: Voice, pitch: Int, start: F64, second
   modulator.connect(wobble)
   wobble.connect(carrier.frequency)
 
-  carrier.connect(envelope(output.context, instrument, start, start + seconds)).connect(output)
+  loudness = envelope(output.context, instrument, start, start + seconds)
+  carrier.connect(loudness).connect(output)
   for oscillator in [carrier, modulator] {
     oscillator.start(block_start(output.context, start))
     oscillator.stop(start + seconds + 8.0 * release_seconds)
   }
+
+  loudness
 }
 
 const samples_per_block = 128.0
@@ -45,14 +49,18 @@ fn block_start(context: BaseAudioContext, time: F64) -> F64 {
   (time * context.sample_rate / samples_per_block).floor() * samples_per_block / context.sample_rate
 }
 
-// A note is let go a little early, so that a repeat of it is heard as a new one.
 fn envelope(context: BaseAudioContext, instrument: Instrument, start: F64, end: F64) -> GainNode {
   node = GainNode(context, gain: 0.0)
   node.gain.set_value_at_time(0.0, start)
   node.gain.linear_ramp_to_value_at_time(instrument.volume, start + instrument.attack)
   node.gain.set_target_at_time(instrument.volume * 0.2, start + instrument.attack, instrument.decay)
-  node.gain.set_target_at_time(0.0, end - release_seconds, release_seconds)
+  let_go(node, end)
   node
+}
+
+// A note is let go a little early, so that a repeat of it is heard as a new one.
+pub fn let_go(note: GainNode, end: F64) {
+  note.gain.set_target_at_time(0.0, end - release_seconds, release_seconds)
 }
 
 // Returns a node that leads to the speakers, through some reverberation and a limiter.
