@@ -200,3 +200,13 @@ test "a tune's chords end when it's closed" {
   wait(300ms)
   expect sounding(:bass) == [48]
 }
+
+test "a search for a chord outlasts the next version's turn" {
+  tab = open_tab("/?tune=1.180.held...C4-8")
+  tab.click("All three in turn")
+  tab.click("Play")
+  tab.type("Find a chord", "Fm6")
+  wait(1500ms)
+  expect read_all(tab, ".chosen .title") == "Wistful"
+  expect tab.value("Find a chord") == "Fm6" and read_all(tab, ".alternatives .symbol") == "Fm6"
+}

@@ -19,7 +19,13 @@ const release_seconds = 0.05
 fn frequency_of(pitch: Int) -> F64 { 440.0 * (2.0).pow(F64(pitch - 69) / 12.0) }
 
 // Returns the note's envelope, by which it can be let go sooner.
-pub fn play_note(output: AudioNode, voice: Voice, pitch: Int, start: F64, seconds: F64) -> GainNode {
+pub fn play_note(
+  output: AudioNode,
+  voice: Voice,
+  pitch: Int,
+  start: F64,
+  seconds: F64,
+) -> GainNode {
   (instrument, frequency) = (instrument_for(voice), frequency_of(pitch))
   carrier = OscillatorNode(output.context, frequency: frequency)
   modulator = OscillatorNode(output.context, frequency: frequency * instrument.ratio)
