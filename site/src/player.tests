@@ -210,3 +210,26 @@ test "a search for a chord outlasts the next version's turn" {
   expect read_all(tab, ".chosen .title") == "Wistful"
   expect tab.value("Find a chord") == "Fm6" and read_all(tab, ".alternatives .symbol") == "Fm6"
 }
+
+test "playing never takes the focus from any part of the page" {
+  set_time_limit(120s)
+  tab = open_tab("/?tune=1.180.held...C4-8")
+  tab.click("All three in turn")
+  tab.click("Play")
+  for target in [
+    "Tunes",
+    "Key",
+    "Plain",
+    "Bar 1, first half: C",
+    "Next chord",
+    "Pin",
+    "Find a chord",
+    "Hear Am",
+    "Pin Fm",
+  ] {
+    before = read_all(tab, ".chosen .title")
+    tab.focus(target)
+    wait(1400ms)
+    expect read_all(tab, ".chosen .title") != before and tab.is_focused(target)
+  }
+}
