@@ -16,7 +16,7 @@ pub view Inspector() {
     <Position/>
     <Heading chord={studio.selected_chord}/>
     <Costs setting={studio.setting} chord={studio.selected_chord}/>
-    <Alternatives key={(studio.selected, studio.style)}/>
+    <Alternatives key={studio.selected}/>
   </aside>
 }
 
