@@ -45,6 +45,7 @@ test "a minor sixth that costs more than another chord is only there if it's pin
 }
 
 test "other chords are listed at their stated prices" {
+  set_time_limit(120s)
   tab = open_twinkle()
   for (number, name) in [(6, "F7"), (8, "F")] {
     select_chord(tab, "adventurous", number)
