@@ -62,9 +62,17 @@ const small_print = """
   Those are for each eighth note that sounds. The first in a half bar counts four times, and the
   third counts twice.
 
+  A note outside the chord pays just one of the last three. It rubs if it's a semitone from a note
+  of the chord, and clashes instead if either of the two is outside the key. A minor key's notes are
+  those of the natural minor.
+
   A chord pays for one place in the key, the first that fits: in the key, the dominant of another
   chord, borrowed, or far. A minor key counts a major V as its own, and borrows only on its own
   roots.
+
+  I, IV and V are any chords in the key on those roots, and a major V may be V7. The dominant of
+  another chord is a major triad or a dominant seventh on one of the key's notes, a fifth above
+  another.
 
   Home is the key's own triad on the tonic, alone or with a seventh from the key. It's expected in
   the first half bar, and in the one where the tune's last note starts, if that's the tonic.
@@ -80,6 +88,14 @@ const small_print = """
 test "the help's small print is the words that harmony/stated.stet was written from" {
   paragraphs = small_print.split_text("\n\n").list().map(lines => lines.replace("\n", " "))
   expect open_help().texts(css(".help p.muted")) == paragraphs
+}
+
+// F and A are in these keys. D7 has an F♯ and E has a G♯, which aren't.
+test "a note of the key is billed as a clash where the small print says" {
+  tab = open_tab(each("/?tune=1.96.held.0.0-26.r-1_F4-1", "/?tune=1.96.held.21.0-4.r-1_A4-1"))
+  expect tab.texts(css(".bill > div"))[0].ends_with(" Melody clashes outside the key 10")
+  tab.click("How the chords are chosen")
+  expect tab.has_text(css(".help"), "clashes instead if either of the two is outside the key")
 }
 
 // The numbers at the end of a line that the page shows.
