@@ -27,7 +27,8 @@ pub spec fn is_in_chord(chord: Chord, pitch: Int) -> Bool {
   any interval in chord.quality.intervals { up(chord.root, pitch) == interval }
 }
 
-// The row of "Holding the melody" that's true of a note, if there is one.
+// The row of "Holding the melody" that's true of a note, if there is one. "It rubs if it's a
+// semitone from a note of the chord, and clashes instead if either of the two is outside the key."
 pub spec fn note_row(key: Key, chord: Chord, pitch: Int) -> Charge? {
   opaque
 
@@ -56,7 +57,8 @@ pub spec fn times_counted(eighth: Int) -> Int {
 
 // "A chord pays for one place in the key, the first that fits: in the key, the dominant of another
 // chord, borrowed, or far. A minor key counts a major V as its own, and borrows only on its own
-// roots."
+// roots." "The dominant of another chord is a major triad or a dominant seventh on one of the key's
+// notes, a fifth above another."
 pub spec fn place_row(key: Key, chord: Chord) -> Charge {
   opaque
 

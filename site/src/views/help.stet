@@ -29,11 +29,21 @@ pub view Help(on.close) {
       "Those are for each eighth note that sounds. The first in a half bar counts four times, and "
       "the third counts twice."
     </p>
+    <p class="muted">
+      "A note outside the chord pays just one of the last three. It rubs if it's a semitone from a "
+      "note of the chord, and clashes instead if either of the two is outside the key. A minor "
+      "key's notes are those of the natural minor."
+    </p>
     <Prices topic={:chord}/>
     <p class="muted">
       "A chord pays for one place in the key, the first that fits: in the key, the dominant of "
       "another chord, borrowed, or far. A minor key counts a major V as its own, and borrows only "
       "on its own roots."
+    </p>
+    <p class="muted">
+      "I, IV and V are any chords in the key on those roots, and a major V may be V7. The dominant "
+      "of another chord is a major triad or a dominant seventh on one of the key's notes, a fifth "
+      "above another."
     </p>
     <p class="muted">
       "Home is the key's own triad on the tonic, alone or with a seventh from the key. It's "
