@@ -1,6 +1,6 @@
 // The melody as the page shows it. A note that's held under two chords may belong to only one of
 // them, so notes are cut at each half bar.
-import ./chord { Chord }
+import ./chord { Chord, pitch_class }
 import ./key { Key }
 import ./melody { Melody, Note, steps_per_half_bar }
 import ./spelling { NoteName, note_over_chord, tone_names }
@@ -13,6 +13,7 @@ pub fn pieces_over(melody: Melody, half_bar: Size, key: Key, chord: Chord) -> Li
   claim every piece in result {
     piece.belongs == tone_names(key, chord).has(piece.name)
       and piece.belongs == chord.holds(piece.part.pitch)
+      and piece.name.pitch_class() == pitch_class(piece.part.pitch)
   }
 
   var pieces = List<Piece>()
