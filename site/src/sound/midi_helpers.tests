@@ -4,7 +4,12 @@
 // `start` and `length` are in eighth notes.
 pub data MidiNote { track: Text, channel: Int, start: Int, length: Int, pitch: Int }
 
-pub data MidiFile { microseconds_a_beat: Int? = none, notes: List<MidiNote> = [] }
+// `track_ends` are in eighth notes too.
+pub data MidiFile {
+  microseconds_a_beat: Int? = none,
+  notes: List<MidiNote> = [],
+  track_ends: List<Int> = [],
+}
 
 // The start, length and pitch of each note in a track.
 pub fn MidiFile.part(self, track: Str) -> List<(Int, Int, Int)> {
@@ -95,4 +100,5 @@ fn MidiFile.read_track(edit self, bytes: [u8], ticks_a_beat: Int) {
   }
 
   expect reader.is_done() and starts.is_empty()
+  @track_ends.push(now)
 }

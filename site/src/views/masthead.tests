@@ -78,3 +78,12 @@ test "the longest tune is downloaded whole" {
   expect download(tab, "Adventurous").part("lead")
     == List.filled_by(128, step => (Int(step), 1, if step % 2 == 0 { 55 } else { 81 }))
 }
+
+test "a file has its loop's closing rests, with any accompaniment" {
+  tab = open_tab("/?tune=2.100.silent...C4-2_E4-2")
+  tab.type("Accompaniment", each("Flowing", "Held chords", "Bouncing", "Melody alone"))
+  tab.click("Download as MIDI")
+  file = read_midi(tab.downloads()[0].body)
+  expect file.track_ends == [16, 16, 16, 16]
+  expect file.part("lead") == [(0, 2, 60), (2, 2, 64)]
+}
