@@ -1,7 +1,7 @@
 import codec
 import ../music/chord { Chord }
 import ../music/melody { Melody, Note }
-import ../song { Tempo }
+import ../song { Song, Tempo }
 import ./arrangement { Pattern, arrange }
 import ./midi_helpers { read_midi }
 
@@ -47,4 +47,17 @@ test "any melody reads back unaltered, over its chords and at its tempo" (
   }
 
   expect file.part("bass").map(note => note.2 % 12) == chords.map(chord => Int(chord.root))
+}
+
+test "every track of any song lasts as long as its loop, and the lead is the loop's melody" (
+  song: Song,
+  chord: Chord,
+) {
+  sounds = arrange(song.heard(), List.filled(2 * song.bars, chord), song.pattern)
+  file = read_midi(write(sounds, song.tempo))
+  loop_end = 8 * song.bars
+  expect file.track_ends == [loop_end, loop_end, loop_end, loop_end]
+  expect file.part("lead") == song.melody.notes
+    .filter(note => note.start < loop_end)
+    .map(note => (Int(note.start), min(note.length, loop_end - note.start), Int(note.pitch)))
 }

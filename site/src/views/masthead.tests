@@ -42,6 +42,7 @@ fn download(tab: BrowserTab, title: Str) -> MidiFile {
   for i, notes in chords { expect file.harmony(i) == Set.of(notes) }
   expect file.part("bass").map(note => note.2 % 12) == chords.map(notes => notes[0])
   expect file.notes.all(note => note.start + note.length <= 4 * chords.size)
+  expect file.track_ends == List.filled(4, 4 * chords.size)
   file
 }
 
