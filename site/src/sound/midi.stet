@@ -12,29 +12,32 @@ const track_name = 0x03
 const end_of_track = 0x2f
 const set_tempo = 0x51
 
-pub fn write(sounds: [Sound], tempo: Int) -> List<u8> {
+// Every track lasts for `steps`, so that a player which repeats the file keeps time.
+pub fn write(sounds: [Sound], steps: Int, tempo: Int) -> List<u8> {
+  require sounds.all(sound => sound.start + sound.length <= steps)
+
   var header = List<u8>()
   header.put_be16(1)  // In format 1, the tracks play together.
   header.put_be16(u16(1 + Voice.all.size))
   header.put_be16(ticks_per_beat)
 
-  var file = chunk("MThd", header) + tempo_track(tempo)
+  var file = chunk("MThd", header) + tempo_track(tempo, steps)
   for voice in Voice.all {
-    file.append(voice_track(voice, sounds.filter(sound => sound.voice == voice)))
+    file.append(voice_track(voice, sounds.filter(sound => sound.voice == voice), steps))
   }
 
   file
 }
 
-fn tempo_track(tempo: Int) -> List<u8> {
+fn tempo_track(tempo: Int, steps: Int) -> List<u8> {
   var microseconds_a_beat = List<u8>()
   microseconds_a_beat.put_be32(u32(60_000_000 / tempo))
-  track(meta_event(set_tempo, microseconds_a_beat[1..]))
+  track(meta_event(0, set_tempo, microseconds_a_beat[1..]), steps)
 }
 
 data NoteEvent { step: Int, kind: Int, pitch: Int }
 
-fn voice_track(voice: Voice, sounds: [Sound]) -> List<u8> {
+fn voice_track(voice: Voice, sounds: [Sound], steps: Int) -> List<u8> {
   var events = List<NoteEvent>()
   for sound in sounds {
     events.push(NoteEvent { step: sound.start, kind: note_on, pitch: sound.pitch })
@@ -45,21 +48,26 @@ fn voice_track(voice: Voice, sounds: [Sound]) -> List<u8> {
   events.sort_by(event => (event.step, event.kind))
 
   velocity: u8 = if voice is :lead { 100 } else { 68 }
-  var bytes = meta_event(track_name, voice.name), last_step = 0
+  var bytes = meta_event(0, track_name, voice.name), last_step = 0
   for event in events {
-    bytes.append(variable_length((event.step - last_step) * ticks_per_step))
+    bytes.append(delay(event.step - last_step))
     bytes.extend([u8(event.kind + Int(voice)), u8(event.pitch), velocity])
     last_step = event.step
   }
 
-  track(bytes)
+  track(bytes, steps - last_step)
 }
 
-fn track(events: [u8]) -> List<u8> {
-  chunk("MTrk", concat([events, meta_event(end_of_track, [])]))
+fn track(events: [u8], closing_rest: Int) -> List<u8> {
+  chunk("MTrk", concat([events, meta_event(closing_rest, end_of_track, [])]))
 }
 
-fn meta_event(kind: u8, body: [u8]) -> List<u8> { concat([[0, 0xff, kind, u8(body.size)], body]) }
+fn meta_event(steps_before: Int, kind: u8, body: [u8]) -> List<u8> {
+  concat([delay(steps_before), [0xff, kind, u8(body.size)], body])
+}
+
+// Each event begins with the time since the one before.
+fn delay(steps: Int) -> List<u8> { variable_length(steps * ticks_per_step) }
 
 fn chunk(name: Str, body: [u8]) -> List<u8> {
   var bytes = concat([name])

@@ -1,6 +1,6 @@
 import codec
 import ../music/chord { Chord }
-import ../music/melody { Melody, Note }
+import ../music/melody { Melody, Note, max_steps }
 import ../song { Song, Tempo }
 import ./arrangement { Pattern, arrange }
 import ./midi_helpers { read_midi }
@@ -17,12 +17,12 @@ test "a repeated note over a bass note is written byte for byte" {
   ]
   expected = """
     4d546864 00000006 0001 0004 0060
-    4d54726b 0000000b 00ff510307a120 00ff2f00
-    4d54726b 0000001c 00ff03046c656164 30903c64 30803c64 00903c64 30803c64 00ff2f00
-    4d54726b 0000000c 00ff03046b657973 00ff2f00
+    4d54726b 0000000c 00ff510307a120 8140ff2f00
+    4d54726b 0000001c 00ff03046c656164 30903c64 30803c64 00903c64 30803c64 30ff2f00
+    4d54726b 0000000d 00ff03046b657973 8140ff2f00
     4d54726b 00000015 00ff030462617373 00923044 8140823044 00ff2f00
     """
-  expect codec.hex(write(sounds, 120)) == expected.words().list().join("")
+  expect codec.hex(write(sounds, 4, 120)) == expected.words().list().join("")
 }
 
 test "any melody reads back unaltered, over its chords and at its tempo" (
@@ -33,7 +33,8 @@ test "any melody reads back unaltered, over its chords and at its tempo" (
 ) {
   var melody = Melody()
   for note in notes { melody.add(note) }
-  file = read_midi(write(arrange(melody, chords, pattern), tempo))
+  steps = max(max_steps, 4 * chords.size)
+  file = read_midi(write(arrange(melody, chords, pattern), steps, tempo))
   expect file.microseconds_a_beat == 60_000_000 / tempo
   expect file.part("lead")
     == melody.notes.map(note => (Int(note.start), Int(note.length), Int(note.pitch)))
@@ -54,7 +55,7 @@ test "every track of any song lasts as long as its loop, and the lead is the loo
   chord: Chord,
 ) {
   sounds = arrange(song.heard(), List.filled(2 * song.bars, chord), song.pattern)
-  file = read_midi(write(sounds, song.tempo))
+  file = read_midi(write(sounds, song.steps(), song.tempo))
   loop_end = 8 * song.bars
   expect file.track_ends == [loop_end, loop_end, loop_end, loop_end]
   expect file.part("lead") == song.melody.notes

@@ -35,7 +35,7 @@ pub view Masthead() {
 }
 
 fn download_midi() {
-  bytes = midi.write(player.sounds, studio.song.tempo)
+  bytes = midi.write(player.sounds, studio.song.steps(), studio.song.tempo)
   Files.download(File([bytes], "melody-{studio.style.name}.mid", type: "audio/midi"))
 }
 
