@@ -1,5 +1,5 @@
-import test_tabs { css, open_tab }
-import ./page_helpers { click_roll, measure, open_empty, open_twinkle, point, read_all }
+import test_tabs { css, open_tab, role }
+import ./page_helpers { click_roll, measure, open_empty, open_twinkle, point, read_all, tune_a }
 
 with test_tabs
 
@@ -18,6 +18,17 @@ test "space plays, and doesn't press the last button again" {
   expect tab.is_visible("Stop") and tab.is_visible("5 bars")
   tab.press_in("All three in turn", "space")
   expect tab.is_checked("All three in turn") and tab.is_visible("Stop")
+}
+
+test "space chooses an item in the Tunes menu, and plays again once that has closed" {
+  tab = open_tab(tune_a)
+  tab.click("Tunes")
+  tab.focus("Ode to Joy")
+  tab.press("space")
+  expect tab.count(role(:menu)) == 0 and read_all(tab, ".toolbar h2") == "Ode to Joy"
+  expect tab.is_visible("Play") and tab.is_focused("Tunes")
+  tab.press("space")
+  expect tab.count(role(:menu)) == 0 and tab.is_visible("Stop")
 }
 
 test "a tune can be entered and changed without a pointer" {

@@ -1,6 +1,10 @@
 import test_tabs { BrowserTab, css, open_tab }
 import ./sound/speaker { Speaker, Tone }
 
+// Each has seven notes, in the first two of its four bars.
+pub const tune_a = "/?tune=4.100.flowing...C4-2_D4-2_E4-2_F4-2_G4-2_A4-2_G4-4"
+pub const tune_b = "/?tune=4.100.flowing...A4-2_B4-2_C5-2_B4-2_A4-2_E4-2_A4-4"
+
 // Its four bars are F F C C | D D C | B♭ B♭ A A | G G F.
 pub fn open_twinkle() -> BrowserTab {
   tab = open_tab("/")
