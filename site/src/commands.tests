@@ -31,6 +31,22 @@ test "space chooses an item in the Tunes menu, and plays again once that has clo
   expect tab.count(role(:menu)) == 0 and tab.is_visible("Stop")
 }
 
+test "no shortcut of one key fires in an open menu, whether or not an item has the focus" {
+  set_time_limit(120s)
+  tab = open_tab("/")
+  tab.click("Adventurous")
+  tab.click("Tunes")
+  for _ in 0..each(0, 1) { tab.press("down") }
+
+  // The first item is the tune that's open, so choosing it changes nothing either.
+  before = read_all(tab, ".transport, .workspace")
+  for command in commands.filter(it => not it.keys.has('+')) {
+    tab.press(command.keys)
+    expect read_all(tab, ".transport, .workspace") == before
+    if tab.count(role(:menu)) == 0 { tab.click("Tunes") }
+  }
+}
+
 test "a tune can be entered and changed without a pointer" {
   tab = open_empty()
   tab.focus(css(".roll"))
