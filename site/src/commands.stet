@@ -25,6 +25,9 @@ var listener = shortcuts.Listener()
 
 pub fn press(event: KeyEvent) {
   if event.key == "Escape" { editor.cancel_press() }
+
+  // An open menu keeps the other keys to itself, but leaves Space for the browser to press an item.
+  if event.key == " " and not Window.find("[role=menu]", "role").is_empty() { return }
   chosen = @listener.press(event, commands) else return
 
   // A key that's held down would switch these on and off.
