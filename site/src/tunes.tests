@@ -25,6 +25,13 @@ fn note_count(tab: BrowserTab) -> Int { tab.count(css(".note")) }
 // Adds a quarter note after the last one in tune A or B.
 fn add_note(tab: BrowserTab) { click_roll(tab, F64(2 * note_count(tab)) + 2.5, 60) }
 
+// The open tune's link, without its site.
+fn link_of(tab: BrowserTab) -> Text {
+  tab.click("Copy a link")
+  link = tab.copied() else panic("nothing was copied")
+  link[link.find_last('/') else panic("not a link: {link}")..]
+}
+
 fn open_a_then_b() -> BrowserTab {
   tab = open_tab(tune_a)
   tab.visit(tune_b)
@@ -50,5 +57,30 @@ test "going back and forth between two tunes leaves two lines, each with its lat
     }
 
     tab.reload()
+  }
+}
+
+test "however a tune is changed, it keeps its one line, and the other tune is left alone" {
+  set_time_limit(240s)
+  tab = open_a_then_b()
+  choose(tab, label_a)
+  for change in ["note", "Pin", "Add a bar", "Tempo", "Key", "Accompaniment", "Undo", "reload"] {
+    match change {
+      "note" => add_note(tab)
+      "Tempo" => tab.type(change, "70")
+      "Key" => tab.type(change, "F major")
+      "Accompaniment" => tab.type(change, "Bouncing")
+      "Undo" => for _ in 0..3 { tab.press("ctrl+z") }
+      "reload" => tab.reload()
+      else => tab.click(change)
+    }
+
+    latest = link_of(tab)
+    choose(tab, label_b)
+    expect link_of(tab) == tune_b
+    lines = my_lines(tab)
+    expect lines.size == 2 and lines[0] == label_b
+    choose(tab, lines[1])
+    expect link_of(tab) == latest
   }
 }
