@@ -9,7 +9,7 @@ import ./studio
 pub fn open_linked_song() {
   code = router.query("tune") else return
   match song_code.decode(code) {
-    some(song) => studio.open(song)
+    some(song) => studio.begin(song)
     none => toasts.show("That link is damaged, so its tune couldn't be opened.", kind: :error)
   }
 

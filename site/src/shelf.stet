@@ -1,33 +1,74 @@
-// What the browser keeps: the song that's open, and the person's earlier ones.
-import json { Json }
+// What the browser keeps: the tune that's open, and the person's other ones.
 import ./music/samples { Sample }
 import ./music/spelling { chord_name, name_in_key }
 import ./song { Song }
 import ./song_code { decode, encode }
 
-// Each song is kept as its code, and the newest is first.
-pub data Shelf { current: Text = "", earlier: List<Text> = [] }
-pub Shelf is Json
+// A tune keeps its id through every change, and no other tune is ever given it.
+pub type TuneId = Text
 
-// Keeps a song that's being closed, unless there's nothing of the person's own in it.
-pub fn Shelf.put_away(edit self, song: Song) {
-  // A song with any note or pin is kept, even in a removed bar, unless it's a sample as it came.
-  spec has_work = song.melody.notes.size > 0 or any pin in song.pins { pin is not none }
-  spec is_sample = any sample in Sample.all { Song.of_sample(sample) == song }
-  claim if has_work and not is_sample { @earlier.first() == encode(song) } else { self == old self }
+// `code` is the tune's latest state.
+pub data Tune { id: TuneId, code: Text = "" }
 
-  // Keeping one song never costs another its place.
-  claim every kept in old @earlier { @earlier.has(kept) }
+pub fn Tune.song(self) -> Song? { decode(@code) }
 
-  is_blank = song.melody.notes.is_empty() and song.pins.all(pin => pin is none)
-  if is_blank or Sample.all.any(sample => Song.of_sample(sample) == song) { return }
+// `has_line` says whether the current tune is in the menu yet. The latest of the others is first.
+pub data Shelf { current: Tune, has_line: Bool = false, earlier: List<Tune> = [] }
 
-  code = encode(song)
-  @earlier.retain(other => other != code)
-  @earlier.insert(0, code)
+pub fn Shelf.lines(self) -> List<Tune> {
+  if @has_line { [@current] + @earlier } else { @earlier }
 }
 
-pub fn Shelf.earlier_songs(self) -> List<Song> { @earlier.filter_map(code => decode(code)) }
+// Whether the current tune would stay in the menu if another were opened.
+pub fn Shelf.keeps_current(self) -> Bool {
+  // A song with any note or pin is kept, even in a removed bar, unless it's a sample as it came.
+  claim result
+    == (@has_line
+      or (@current.song() is some(song)
+        and (song.melody.notes.size > 0 or any pin in song.pins { pin is not none })
+        and not any sample in Sample.all { Song.of_sample(sample) == song }))
+
+  if @has_line { return true }
+  song = @current.song() else return false
+  is_blank = song.melody.notes.is_empty() and song.pins.all(pin => pin is none)
+  not is_blank and not Sample.all.any(sample => Song.of_sample(sample) == song)
+}
+
+// Makes this the current tune, with the song as its latest state.
+pub fn Shelf.save(edit self, id: TuneId, song: Song) {
+  claim @current.id == id and @current.code == encode(song)
+
+  // The tune that's left goes first, if it's one to keep, and the rest stay in order.
+  spec others = (old @earlier).filter(tune => tune.id != id)
+  claim if id == old @current.id {
+    @earlier == old @earlier
+  } else if old @keeps_current() {
+    @earlier == [old @current] + others
+  } else {
+    @earlier == others
+  }
+
+  // However a tune is changed, it never loses its line or gets a second one.
+  claim @has_line
+    == if id == old @current.id {
+      old @has_line
+    } else {
+      any tune in old @earlier { tune.id == id }
+    }
+
+  // Saving one tune never changes another, or costs it its place.
+  claim every tune in old @lines() { tune.id == id or @earlier.has(tune) }
+
+  if id != @current.id {
+    line = @earlier.first_where(tune => tune.id == id)
+    @earlier.retain(tune => tune.id != id)
+    if @keeps_current() { @earlier.insert(0, @current) }
+    @has_line = line is not none
+    @current = line else Tune { id }
+  }
+
+  @current.code = encode(song)
+}
 
 // A person's songs have no titles, so one is known by its first notes, or failing those its pins.
 pub fn describe(song: Song) -> Text {
@@ -37,6 +78,7 @@ pub fn describe(song: Song) -> Text {
     names = song.pins.filter_map(pin => pin.map(it => chord_name(key, it)))
   }
 
+  if names.is_empty() { names = ["No notes"] }
   names.truncate(6)
   pins = if song.pin_count() > 0 { ", {song.pin_count().with_noun("pin", "pins")}" } else { "" }
   "{names.join(" ")} · {song.bars.with_noun("bar", "bars")}{pins}"

@@ -1,16 +1,20 @@
 import ./helpers { chord_named, tune }
 
-test "the shelf keeps every song once, with the newest first" {
-  var shelf = Shelf {}
-  for tempo in 60..90 { shelf.put_away(Song { melody: tune("C4-2"), tempo }) }
-  shelf.put_away(Song { melody: tune("C4-2"), tempo: 88 })
-  shelf.put_away(Song.of_sample(:twinkle))
-  tempos = shelf.earlier_songs().map(song => song.tempo)
+fn songs_on(shelf: Shelf) -> List<Song> { shelf.lines().filter_map(line => line.song()) }
+
+test "the shelf keeps every tune once, with the latest first" {
+  var shelf = Shelf { current: Tune { id: "first" } }
+  for tempo in 60..90 { shelf.save("{tempo}", Song { melody: tune("C4-2"), tempo }) }
+  shelf.save("88", Song { melody: tune("C4-2"), tempo: 88 })
+  shelf.save("sample", Song.of_sample(:twinkle))
+  shelf.save("blank", Song {})
+  tempos = songs_on(shelf).map(song => song.tempo)
   expect tempos.size == 30 and tempos[..3] == [88, 89, 87]
 }
 
 test "a song is known by its first six notes, or by its pins if it has none" {
   var song = Song { bars: 1 }
+  expect describe(song) == "No notes · 1 bar"
   song.toggle_pin(7, chord_named("Fm6"))
   expect describe(song) == "Fm6 · 1 bar"
   song.toggle_pin(0, chord_named("Am"))
@@ -21,12 +25,11 @@ test "a song is known by its first six notes, or by its pins if it has none" {
 
 test "going back and forth between two tunes doesn't push a third out" {
   third = Song { melody: tune("G3-8") }
-  var shelf = Shelf {}
-  shelf.put_away(third)
+  var shelf = Shelf { current: Tune { id: "third", code: encode(third) } }
   for tempo in 100..110 {
-    shelf.put_away(Song { melody: tune("A4-8"), tempo })
-    shelf.put_away(Song { melody: tune("B4-8"), tempo })
+    shelf.save("a", Song { melody: tune("A4-8"), tempo })
+    shelf.save("b", Song { melody: tune("B4-8"), tempo })
   }
 
-  expect shelf.earlier_songs().has(third)
+  expect songs_on(shelf)[2..] == [third]
 }

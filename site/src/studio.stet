@@ -1,4 +1,5 @@
 // The song that's open, what's chosen in it, and the chords that follow from it.
+import page
 import storage
 import extra/undo { History }
 import ./harmony/bill { Setting }
@@ -6,20 +7,25 @@ import ./harmony/cost { Taste }
 import ./harmony/harmonizer { Harmonizer }
 import ./harmony/preferences { Style }
 import ./music/chord { Chord }
-import ./shelf { Shelf }
+import ./saved_shelf { SavedShelf, pack }
+import ./shelf { TuneId }
 import ./song { HalfBarIndex, Song, Tempo }
-import ./song_code
 
-live saved = storage.slot("songs", Shelf {}, on.outside_change: follow_other_tab())
-pub live earlier_songs = @saved.value.earlier_songs()
+// A state of one tune, for Undo to go back to.
+data Draft { id: TuneId, song: Song }
 
-pub var song: Song = song_code.decode(@saved.value.current) else Song.of_sample(:auld_lang_syne)
+live saved = storage.slot("songs", SavedShelf {}, on.outside_change: follow_other_tab())
+pub live shelf = @saved.value.unpack()
+
+pub var tune_id: TuneId = @shelf.current.id
+pub var song: Song = @shelf.current.song() else Song.of_sample(:auld_lang_syne)
 pub var style = Style.plain
 pub var songs_opened = 0
 var is_sliding = false
 var last_selected: HalfBarIndex = 0
-var history = History<Song>.new()
+var history = History<Draft>.new()
 
+live draft = Draft { id: @tune_id, song: @song }
 pub live can_undo = @history.can_undo()
 pub live can_redo = @history.can_redo()
 
@@ -49,49 +55,61 @@ pub fn choose_style(chosen: Style) { @style = chosen }
 pub fn change(make_change: fn(edit Song)) {
   var changed = copy @song
   make_change(edit changed)
-  if changed == @song { return }
-  @history.record(@song)
-  @song = changed
-  finish_change()
+  step_to(Draft { id: @tune_id, song: changed })
+}
+
+fn step_to(next: Draft) {
+  if next == @draft { return }
+  @history.record(@draft)
+  show(next)
 }
 
 pub fn toggle_pin(chord: Chord) { change(it => it.toggle_pin(@selected, chord)) }
 
-pub fn open(opened: Song) {
-  closed = @song
-  @saved.change(it => it.put_away(closed))
-  change(it => it = opened)
+// Begins another tune. Opening a sample or an empty song over itself leaves nothing to undo.
+pub fn begin(opened: Song) {
+  is_same = opened == @song and not @shelf.keeps_current()
+  open(if is_same { @tune_id } else { page.uuid() }, opened)
+}
+
+pub fn open(id: TuneId, opened: Song) {
+  step_to(Draft { id, song: opened })
   @last_selected = 0
   @songs_opened += 1
 }
 
 // A slider sends many changes, so a run of them is one step to undo.
 pub fn slide_tempo(tempo: Tempo) {
-  if not @is_sliding { @history.record(@song) }
-  @song.tempo = tempo
-  finish_change()
+  if not @is_sliding { @history.record(@draft) }
+  show(Draft { id: @tune_id, song: Song { ..@song, tempo } })
   @is_sliding = true
 }
 
 pub fn undo_change() {
-  @history.undo(edit @song)
-  finish_change()
+  var restored = copy @draft
+  if @history.undo(edit restored) { show(restored) }
 }
 
 pub fn redo_change() {
-  @history.redo(edit @song)
-  finish_change()
+  var restored = copy @draft
+  if @history.redo(edit restored) { show(restored) }
 }
 
-fn finish_change() {
+fn show(shown: Draft) {
+  @tune_id = shown.id
+  @song = shown.song
   @is_sliding = false
-  code = song_code.encode(@song)
-  @saved.change(it => it.current = copy code)
+  @saved.change(it => {
+    var changed = it.unpack()
+    changed.save(shown.id, shown.song)
+    it = pack(changed)
+  })
 }
 
 // Undo would now erase the other tab's work, so the history is dropped.
 fn follow_other_tab() {
-  @song = song_code.decode(@saved.value.current) else return
+  @song = @shelf.current.song() else return
+  @tune_id = @shelf.current.id
   @history.clear()
   @is_sliding = false
 }

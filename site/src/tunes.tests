@@ -1,5 +1,5 @@
 // The person's own tunes, as the page shows them.
-import test_tabs { BrowserTab, css, open_tab, role }
+import test_tabs { BrowserTab, css, open_blank_tab, open_tab, role }
 import ./page_helpers { click_roll, tune_a, tune_b }
 
 with test_tabs
@@ -83,4 +83,93 @@ test "however a tune is changed, it keeps its one line, and the other tune is le
     choose(tab, lines[1])
     expect link_of(tab) == latest
   }
+}
+
+test "undoing an opening brings back the tune before, and later changes belong to it" {
+  set_time_limit(120s)
+  tab = open_a_then_b()
+  choose(tab, label_a)
+  tab.click("Undo")
+  expect link_of(tab) == tune_b
+  add_note(tab)
+  choose(tab, "Ode to Joy")
+  expect my_lines(tab) == [label_b, label_a]
+  choose(tab, label_b)
+  expect note_count(tab) == 8
+  choose(tab, label_a)
+  expect link_of(tab) == tune_a
+}
+
+test "a new tune that's left by Undo stays in the menu, and Redo goes back to its line" {
+  set_time_limit(120s)
+  tab = open_a_then_b()
+  tab.click("Undo")
+  expect link_of(tab) == tune_a and my_lines(tab) == [label_a, label_b]
+  tab.click("Redo")
+  add_note(tab)
+  expect note_count(tab) == 8 and my_lines(tab) == [label_b, label_a]
+}
+
+test "a link begins another tune, even if one of mine came from it" {
+  set_time_limit(120s)
+  tab = open_tab(tune_a)
+  add_note(tab)
+  tab.visit(tune_a)
+  for _ in 0..2 { add_note(tab) }
+  choose(tab, "Ode to Joy")
+  expect my_lines(tab) == [label_a, label_a]
+
+  // Each in turn is the second line.
+  for notes in [8, 9] {
+    tab.click("Tunes")
+    for key in ["end", "enter"] { tab.press(key) }
+    expect note_count(tab) == notes
+  }
+}
+
+test "a tune keeps its line when it's emptied, and isn't taken over by a new one" {
+  set_time_limit(120s)
+  tab = open_tab("/?tune=4.100.flowing...C4-2")
+  tab.click("Write your own")
+  choose(tab, "C · 4 bars")
+  click_roll(tab, 0.5, 60)
+  tab.click("Write your own")
+  click_roll(tab, 0.5, 67)
+  choose(tab, "Ode to Joy")
+  expect my_lines(tab) == ["G · 4 bars", "No notes · 4 bars"]
+}
+
+test "opening an unchanged sample over itself leaves nothing to undo" {
+  tab = open_tab("/")
+  choose(tab, "Auld Lang Syne")
+  expect tab.is_disabled("Undo") and my_lines(tab).is_empty()
+}
+
+test "each tune that the first version saved opens as it was, and changes by itself" {
+  set_time_limit(120s)
+  (open, newer, older) = ("4.100.flowing...G4-2", "4.96.held.21.1-28.A4-4", "2.70.bouncing...B4-4")
+  tab = open_blank_tab()
+  tab.store(
+    :local,
+    "songs",
+    `{"current":"` + open + `","earlier":["` + newer + `","` + older + `"]}`,
+  )
+  tab.visit("/")
+  expect link_of(tab) == "/?tune={open}"
+  choose(tab, "A · 4 bars, 1 pin")
+  expect link_of(tab) == "/?tune={newer}"
+  tab.click("Add a bar")
+  tab.reload()
+  expect my_lines(tab) == ["A · 5 bars, 1 pin", "G · 4 bars", "B · 2 bars"]
+  choose(tab, "B · 2 bars")
+  expect link_of(tab) == "/?tune={older}"
+}
+
+test "a tab follows another to a tune, and its changes go to that tune" {
+  set_time_limit(120s)
+  first = open_a_then_b()
+  second = open_tab("/")
+  choose(second, label_a)
+  first.click("Add a bar")
+  expect my_lines(second) == ["C D E F G A · 5 bars", label_b]
 }

@@ -20,7 +20,7 @@ pub view Masthead() {
     <h1>"Chords for " <em>"Your"</em> " Melody"</h1>
     <Transport/>
     <div class="row">
-      <button on.click={studio.open(Song {})}><Icon name={icons.pencil}/>"Write your own"</button>
+      <button on.click={studio.begin(Song {})}><Icon name={icons.pencil}/>"Write your own"</button>
       <TuneMenu/>
       <IconButton label="Copy a link" icon={icons.link} on.click={links.copy_link()}/>
       <IconButton label="Download as MIDI" icon={icons.download} on.click={download_midi()}/>
@@ -40,14 +40,19 @@ fn download_midi() {
 }
 
 view TuneMenu() {
+  live lines = studio.shelf.lines()
+
   <menus.Menu class="ghost">
     view label() { <Icon name={icons.list_music}/> "Tunes" }
     for sample in Sample.all {
-      <menus.MenuItem on.click={studio.open(Song.of_sample(sample))}>{sample.title}</menus.MenuItem>
+      <menus.MenuItem on.click={studio.begin(Song.of_sample(sample))}>
+        {sample.title}
+      </menus.MenuItem>
     }
-    if not studio.earlier_songs.is_empty() { <p class="menu-heading">"Your earlier tunes"</p> }
-    for index, song in studio.earlier_songs key index {
-      <menus.MenuItem on.click={studio.open(song)}>{shelf.describe(song)}</menus.MenuItem>
+    if not @lines.is_empty() { <p class="menu-heading">"Your tunes"</p> }
+    for tune in @lines key tune.id {
+      song = tune.song() else continue
+      <menus.MenuItem on.click={studio.open(tune.id, song)}>{shelf.describe(song)}</menus.MenuItem>
     }
   </menus.Menu>
 }

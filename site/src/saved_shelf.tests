@@ -1,0 +1,21 @@
+test "a shelf reads back as it was written" (shelf: Shelf) {
+  expect json.decode<SavedShelf>(json.encode(pack(shelf))).unpack() == shelf
+}
+
+test "each line that the first version saved is a tune of its own, even if it's open" {
+  current = each("A", "B", "new")
+  shelf = SavedShelf { current, earlier: ["A", "B", "C"] }.unpack()
+  expect shelf.current.code == current
+  expect shelf.lines().map(tune => tune.code).sorted() == ["A", "B", "C"]
+  expect Set.of(([shelf.current] + shelf.earlier).map(tune => tune.id)).size
+    == 1 + shelf.earlier.size
+}
+
+test "the first version, which drops the fields that it doesn't know, keeps every song" (
+  shelf: Shelf,
+) {
+  saved = pack(shelf)
+  after = SavedShelf { current: saved.current, earlier: saved.earlier }.unpack()
+  expect after.current.code == shelf.current.code
+  expect shelf.earlier.all(tune => after.lines().any(line => line.code == tune.code))
+}
