@@ -14,14 +14,14 @@ pub data SavedShelf {
 
 pub SavedShelf is Json
 
-pub data Tag { id: TuneId }
+pub data Tag { id: TuneId, name: Text = "" }
 pub Tag is Json
 
 pub fn pack(shelf: Shelf) -> SavedShelf {
   SavedShelf {
     current: shelf.current.code,
     earlier: shelf.earlier.map(tune => tune.code),
-    tags: ([shelf.current] + shelf.earlier).map(tune => Tag { id: tune.id }),
+    tags: ([shelf.current] + shelf.earlier).map(tune => Tag { id: tune.id, name: tune.name }),
     has_line: shelf.has_line,
   }
 }
@@ -41,5 +41,5 @@ pub fn SavedShelf.unpack(self) -> Shelf {
 
 fn SavedShelf.tune(self, place: Int, code: Str) -> Tune {
   tag = @tags.get(place) else Tag { id: "{place}" }
-  Tune { id: tag.id, code }
+  Tune { id: tag.id, code, name: tag.name }
 }

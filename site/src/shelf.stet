@@ -1,4 +1,5 @@
 // What the browser keeps: the tune that's open, and the person's other ones.
+import unicode
 import ./music/samples { Sample }
 import ./music/spelling { chord_name, name_in_key }
 import ./song { Song }
@@ -7,8 +8,13 @@ import ./song_code { decode, encode }
 // A tune keeps its id through every change, and no other tune is ever given it.
 pub type TuneId = Text
 
-// `code` is the tune's latest state.
-pub data Tune { id: TuneId, code: Text = "" }
+pub const longest_name = 40
+
+// Characters are counted as a reader sees them, so a flag or an accented letter is one.
+pub type Name = Text where unicode.grapheme_count(it) <= longest_name
+
+// `code` is the tune's latest state. `name` is empty if it has none.
+pub data Tune { id: TuneId, code: Text = "", name: Text = "" }
 
 pub fn Tune.song(self) -> Song? { decode(@code) }
 
@@ -37,6 +43,10 @@ pub fn Shelf.keeps_current(self) -> Bool {
 // Makes this the current tune, with the song as its latest state.
 pub fn Shelf.save(edit self, id: TuneId, song: Song) {
   claim @current.id == id and @current.code == encode(song)
+
+  // It has its own name, and never that of the tune before.
+  spec saved = ([old @current] + old @earlier).first_where(tune => tune.id == id)
+  claim @current.name == (saved?.name else "")
 
   // The tune that's left goes first, if it's one to keep, and the rest stay in order.
   spec others = (old @earlier).filter(tune => tune.id != id)
@@ -70,7 +80,17 @@ pub fn Shelf.save(edit self, id: TuneId, song: Song) {
   @current.code = encode(song)
 }
 
-// A person's songs have no titles, so one is known by its first notes, or failing those its pins.
+// Names the current tune, which earns it a line. An empty name clears the one that it had.
+pub fn Shelf.rename(edit self, name: Name) {
+  claim @current == Tune { ..old @current, name }
+  claim @has_line == (old @has_line or name != "")
+  claim identical(self, Shelf { ..old self, current: @current, has_line: @has_line })
+
+  @current.name = name
+  if not name.is_empty() { @has_line = true }
+}
+
+// A tune that has no name is known by its first notes, or failing those its pins.
 pub fn describe(song: Song) -> Text {
   key = song.key()
   var names = song.melody.notes.map(note => name_in_key(key, note.pitch).text())

@@ -8,7 +8,7 @@ import ./harmony/harmonizer { Harmonizer }
 import ./harmony/preferences { Style }
 import ./music/chord { Chord }
 import ./saved_shelf { SavedShelf, pack }
-import ./shelf { TuneId }
+import ./shelf { Name, Shelf, TuneId }
 import ./song { HalfBarIndex, Song, Tempo }
 
 // A state of one tune, for Undo to go back to.
@@ -29,6 +29,7 @@ live draft = Draft { id: @tune_id, song: @song }
 pub live can_undo = @history.can_undo()
 pub live can_redo = @history.can_redo()
 
+pub live name = @shelf.current.name
 pub live key = @song.key()
 pub live melody = @song.heard()
 
@@ -99,9 +100,21 @@ fn show(shown: Draft) {
   @tune_id = shown.id
   @song = shown.song
   @is_sliding = false
+  change_shelf(it => it.save(shown.id, shown.song))
+}
+
+pub fn rename(new_name: Name) {
+  named = @draft
+  change_shelf(it => {
+    it.save(named.id, named.song)
+    it.rename(new_name)
+  })
+}
+
+fn change_shelf(make_change: pure fn(edit Shelf)) {
   @saved.change(it => {
     var changed = it.unpack()
-    changed.save(shown.id, shown.song)
+    make_change(edit changed)
     it = pack(changed)
   })
 }

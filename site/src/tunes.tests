@@ -1,6 +1,6 @@
 // The person's own tunes, as the page shows them.
 import test_tabs { BrowserTab, css, open_blank_tab, open_tab, role }
-import ./page_helpers { click_roll, tune_a, tune_b }
+import ./page_helpers { click_roll, read_all, tune_a, tune_b }
 
 with test_tabs
 
@@ -31,6 +31,14 @@ fn link_of(tab: BrowserTab) -> Text {
   link = tab.copied() else panic("nothing was copied")
   link[link.find_last('/') else panic("not a link: {link}")..]
 }
+
+fn rename(tab: BrowserTab, name: Str) {
+  tab.click("Name this tune")
+  tab.type("Name", name)
+  tab.press("enter")
+}
+
+fn heading(tab: BrowserTab) -> Text { read_all(tab, ".toolbar h2") }
 
 fn open_a_then_b() -> BrowserTab {
   tab = open_tab(tune_a)
@@ -172,4 +180,75 @@ test "a tab follows another to a tune, and its changes go to that tune" {
   choose(second, label_a)
   first.click("Add a bar")
   expect my_lines(second) == ["C D E F G A · 5 bars", label_b]
+}
+
+test "a name shows above the roll and in the menu, isn't in the link, and can be cleared" {
+  set_time_limit(120s)
+  name = "Top 3, no. 1 <é>"
+  tab = open_tab(tune_a)
+  rename(tab, "  {name}  ")
+  expect heading(tab) == name and my_lines(tab) == [name]
+  tab.visit(tune_b)
+  tab.reload()
+  expect heading(tab) == "Your tune"
+  choose(tab, name)
+  expect heading(tab) == name and link_of(tab) == tune_a
+  tab.click("Name this tune")
+  expect tab.value("Name") == name
+  tab.click("Cancel")
+  rename(tab, " ")
+  choose(tab, "Ode to Joy")
+  expect my_lines(tab) == [label_a, label_b]
+}
+
+test "no shortcut fires while a name is typed, and Escape leaves the name as it was" {
+  set_time_limit(120s)
+  tab = open_tab(tune_a)
+  before = read_all(tab, ".transport, .workspace")
+  tab.click("Name this tune")
+  for key in ["space", "p", "3", "2", ".", ".", ","] { tab.press(key) }
+  expect tab.value("Name") == " p32..,"
+  for key in ["ctrl+z", "escape"] { tab.press(key) }
+  expect read_all(tab, ".transport, .workspace") == before and tab.is_focused("Name this tune")
+}
+
+test "a name has up to 40 characters of any kind, and a longer one is refused" {
+  set_time_limit(120s)
+  tab = open_tab(tune_a)
+  tab.resize(390, 800)
+  for character in ["W", "🇨🇿", "e\u{301}", `"`] {
+    longest = character.repeat(40)
+    rename(tab, " {longest}\u{3000}")
+    rename(tab, "{longest}x")
+    expect tab.is_visible("That's too long. A name has up to 40 characters.")
+    tab.click("Cancel")
+    expect heading(tab) == longest and tab.is_visible(longest)
+    expect not tab.overflows_horizontally(css("html"))
+  }
+}
+
+test "a name earns a sample or an empty song a line, which two may share, and Undo leaves it" {
+  set_time_limit(120s)
+  tab = open_tab("/")
+  rename(tab, "Same")
+  choose(tab, "Auld Lang Syne")
+  expect heading(tab) == "Auld Lang Syne"
+  tab.click("Write your own")
+  tab.click("Add a bar")
+  rename(tab, "Same")
+  tab.click("Undo")
+  expect my_lines(tab) == ["Same", "Same"]
+  rename(tab, "")
+  for _ in 0..2 { tab.click("Undo") }
+  expect heading(tab) == "Same" and my_lines(tab) == ["Same", "No notes · 4 bars"]
+}
+
+test "a name that's being typed doesn't go to the tune that another tab opens" {
+  set_time_limit(120s)
+  first = open_a_then_b()
+  second = open_tab("/")
+  first.click("Name this tune")
+  first.type("Name", "For B")
+  choose(second, label_a)
+  expect first.count(role(:dialog)) == 0 and my_lines(first) == [label_a, label_b]
 }

@@ -52,7 +52,9 @@ view TuneMenu() {
     if not @lines.is_empty() { <p class="menu-heading">"Your tunes"</p> }
     for tune in @lines key tune.id {
       song = tune.song() else continue
-      <menus.MenuItem on.click={studio.open(tune.id, song)}>{shelf.describe(song)}</menus.MenuItem>
+      <menus.MenuItem on.click={studio.open(tune.id, song)}>
+        {if tune.name.is_empty() { shelf.describe(song) } else { tune.name }}
+      </menus.MenuItem>
     }
   </menus.Menu>
 }

@@ -1,5 +1,4 @@
 .toolbar { padding: 8px 12px; border-bottom: 1px solid var(--line) }
-h2 { min-width: 7.4em; margin: 0; font: italic 500 17px var(--font-heading) }
 .corrections { display: flex; margin-left: auto }
 .control.stepper { gap: 0 }
 .stepper output { min-width: 3.6em; text-align: center }

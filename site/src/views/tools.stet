@@ -6,10 +6,12 @@ import ../music/melody { max_bars }
 import ../music/spelling { key_name }
 import ../studio
 import ./parts { IconButton }
+import ./tune_name { TuneName }
 
 pub view Tools() {
   <div class="toolbar">
-    <h2 class="wide-only">{studio.song.title()}</h2>
+    // If another tab opens a different tune, a name that's half typed mustn't go to that one.
+    <TuneName key={studio.tune_id}/>
     <KeyPicker/>
     <BarStepper/>
     <NoteValuePicker/>
