@@ -81,13 +81,8 @@ button.tinted:hover { filter: brightness(1.08) }
   .workspace > aside { contain: size }
 }
 
-.menu-heading {
-  margin: 4px 0;
-  padding: 8px 8px 0;
-  border-top: 1px solid var(--line);
-  color: var(--muted-foreground);
-  font-size: 12px;
-}
+/* A question may quote a name that has no spaces. */
+dialog.confirm { overflow-wrap: anywhere }
 
 /* On a phone the controls shrink, so that the tune is on the first screen. */
 @media (max-width: 600px) {

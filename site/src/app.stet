@@ -1,3 +1,4 @@
+import widgets/dialog
 import widgets/toasts
 import widgets/tooltips
 import ./commands
@@ -15,12 +16,16 @@ import ./views/tools { Legend, Tools }
 
 with Speaker = BrowserSpeaker {}
 
+// No tune is deleted unless the person has just said yes.
+claim before studio.delete(_) { last dialog.confirm returned true }
+
 task follow_link { links.open_linked_song() }
 
 view Page() {
   <main class="page dark tint-{studio.style.name}" on.keydown={commands.press(event)}>
     <Masthead/>
     <div class="workspace"><Score/><Inspector/></div>
+    <dialog.ConfirmDialog/>
     <toasts.ToastList/>
     <tooltips.Tooltips/>
   </main>

@@ -90,6 +90,14 @@ pub fn Shelf.rename(edit self, name: Name) {
   if not name.is_empty() { @has_line = true }
 }
 
+// Deletes a tune, unless it's the current one.
+pub fn Shelf.delete(edit self, id: TuneId) {
+  claim @earlier == (old @earlier).filter(tune => tune.id != id)
+  claim identical(self, Shelf { ..old self, earlier: @earlier })
+
+  @earlier.retain(tune => tune.id != id)
+}
+
 // A tune that has no name is known by its first notes, or failing those its pins.
 pub fn describe(song: Song) -> Text {
   key = song.key()

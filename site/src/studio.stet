@@ -2,6 +2,7 @@
 import page
 import storage
 import extra/undo { History }
+import ./drafts { Draft, without_tune }
 import ./harmony/bill { Setting }
 import ./harmony/cost { Taste }
 import ./harmony/harmonizer { Harmonizer }
@@ -10,9 +11,6 @@ import ./music/chord { Chord }
 import ./saved_shelf { SavedShelf, pack }
 import ./shelf { Name, Shelf, TuneId }
 import ./song { HalfBarIndex, Song, Tempo }
-
-// A state of one tune, for Undo to go back to.
-data Draft { id: TuneId, song: Song }
 
 live saved = storage.slot("songs", SavedShelf {}, on.outside_change: follow_other_tab())
 pub live shelf = @saved.value.unpack()
@@ -109,6 +107,11 @@ pub fn rename(new_name: Name) {
     it.save(named.id, named.song)
     it.rename(new_name)
   })
+}
+
+pub fn delete(id: TuneId) {
+  change_shelf(it => it.delete(id))
+  @history = without_tune(@history, @draft, id)
 }
 
 fn change_shelf(make_change: pure fn(edit Shelf)) {

@@ -1,4 +1,4 @@
-import test_tabs { css, open_blank_tab, open_tab, role }
+import test_tabs { css, open_blank_tab, open_tab }
 import ./page_helpers { open_twinkle, read_all, select_chord }
 
 with test_tabs
@@ -60,7 +60,7 @@ test "opening another tune keeps the person's own in the menu" {
   tab.click("Write your own")
   tab.reload()
   tab.click("Tunes")
-  expect tab.texts(role(:menuitem))[5..] == ["A B · 1 bar, 1 pin"]
+  expect tab.texts(css(".tune")) == ["A B · 1 bar, 1 pin"]
   tab.click("A B · 1 bar, 1 pin")
   expect read_all(tab, ".note") == "A B"
 }
@@ -71,7 +71,7 @@ test "a song that has pins but no notes yet is kept in the menu too" {
   tab.click("Write your own")
   tab.reload()
   tab.click("Tunes")
-  expect tab.texts(role(:menuitem))[5..] == ["Am E7 · 1 bar, 2 pins"]
+  expect tab.texts(css(".tune")) == ["Am E7 · 1 bar, 2 pins"]
   tab.click("Am E7 · 1 bar, 2 pins")
   expect read_all(tab, ".chosen .pinned .symbol") == "Am E7"
 }

@@ -12,12 +12,11 @@ fn choose(tab: BrowserTab, label: Str) {
   tab.click(role(:menuitem, label))
 }
 
-// The menu's lines, after those of the samples.
 fn my_lines(tab: BrowserTab) -> List<Text> {
   tab.click("Tunes")
-  lines = tab.texts(role(:menuitem))
+  lines = tab.texts(css(".tune"))
   tab.press("escape")
-  lines[5..]
+  lines
 }
 
 fn note_count(tab: BrowserTab) -> Int { tab.count(css(".note")) }
@@ -36,6 +35,11 @@ fn rename(tab: BrowserTab, name: Str) {
   tab.click("Name this tune")
   tab.type("Name", name)
   tab.press("enter")
+}
+
+fn delete(tab: BrowserTab, label: Str) {
+  choose(tab, "Delete {label}")
+  tab.click("Delete")
 }
 
 fn heading(tab: BrowserTab) -> Text { read_all(tab, ".toolbar h2") }
@@ -127,10 +131,10 @@ test "a link begins another tune, even if one of mine came from it" {
   choose(tab, "Ode to Joy")
   expect my_lines(tab) == [label_a, label_a]
 
-  // Each in turn is the second line.
+  // Each in turn is the last line, which ends with its Delete.
   for notes in [8, 9] {
     tab.click("Tunes")
-    for key in ["end", "enter"] { tab.press(key) }
+    for key in ["end", "up", "enter"] { tab.press(key) }
     expect note_count(tab) == notes
   }
 }
@@ -251,4 +255,84 @@ test "a name that's being typed doesn't go to the tune that another tab opens" {
   first.type("Name", "For B")
   choose(second, label_a)
   expect first.count(role(:dialog)) == 0 and my_lines(first) == [label_a, label_b]
+}
+
+test "deleting a tune asks first, and leaves the others" {
+  set_time_limit(120s)
+  tab = open_a_then_b()
+  choose(tab, "Ode to Joy")
+  choose(tab, "Delete {label_a}")
+  expect tab.is_visible("Delete “{label_a}”?")
+  tab.click("Cancel")
+  expect my_lines(tab) == [label_b, label_a]
+  delete(tab, label_a)
+  tab.reload()
+  expect heading(tab) == "Ode to Joy" and my_lines(tab) == [label_b]
+  expect tab.stored_keys(:local) == ["songs"]
+  expect tab.stored(:local, "songs") is some(text) and not text.contains("C4-2_D4-2_E4-2")
+  choose(tab, label_b)
+  expect link_of(tab) == tune_b
+}
+
+test "the open tune can't be deleted, even if another tab opens it while the page asks" {
+  set_time_limit(120s)
+  first = open_a_then_b()
+  second = open_tab("/")
+  choose(first, "Delete {label_a}")
+  choose(second, label_a)
+  first.click("Delete")
+  expect my_lines(first) == [label_a, label_b]
+  first.click("Tunes")
+  expect first.is_visible("Delete {label_b}") and not first.is_visible("Delete {label_a}")
+}
+
+test "Undo passes over a deleted tune, and still has the steps of the others" {
+  set_time_limit(120s)
+  tab = open_a_then_b()
+  add_note(tab)
+  choose(tab, label_a)
+  add_note(tab)
+  choose(tab, "Ode to Joy")
+  delete(tab, label_a)
+  tab.click("Undo")
+  expect note_count(tab) == 8
+  tab.click("Undo")
+  expect link_of(tab) == tune_b and tab.is_disabled("Undo") and my_lines(tab) == [label_b]
+}
+
+test "of two tunes with one name, the keys delete just the one that's chosen" {
+  set_time_limit(120s)
+  tab = open_blank_tab()
+  for link in [tune_a, tune_b] {
+    tab.visit(link)
+    tab.press_in("Name this tune", "enter")
+    for key in ["x", "enter"] { tab.press(key) }
+  }
+
+  tab.press_in("Write your own", "enter")
+  tab.press_in("Tunes", "enter")
+  for key in ["end", "space"] { tab.press(key) }
+  tab.press_in("Delete", "space")
+  expect tab.is_visible("Play") and tab.is_focused("Tunes") and my_lines(tab) == ["x"]
+  choose(tab, "x")
+  expect link_of(tab) == tune_b
+}
+
+test "a tune with the widest name can be named, found and deleted on a phone" {
+  set_time_limit(120s)
+  name = "W".repeat(40)
+  tab = open_blank_tab()
+  tab.add_touch_screen()
+  tab.resize(360, 740)
+  tab.visit(tune_a)
+  tab.tap("Name this tune")
+  tab.type("Name", name)
+  for button in ["Save", "Write your own", "Tunes"] { tab.tap(button) }
+  menu = tab.bounding_box(role(:menu))
+  expect 0.0 <= menu.x and menu.x + menu.width <= 360.0
+  expect not tab.overflows_horizontally(role(:menu))
+  tab.tap("Delete {name}")
+  expect not tab.overflows_horizontally(role(:dialog))
+  tab.tap("Delete")
+  expect my_lines(tab).is_empty()
 }
