@@ -44,6 +44,8 @@ fn delete(tab: BrowserTab, label: Str) {
 
 fn heading(tab: BrowserTab) -> Text { read_all(tab, ".toolbar h2") }
 
+fn saved_text(tab: BrowserTab) -> Text { tab.stored(:local, "songs") else "" }
+
 fn open_a_then_b() -> BrowserTab {
   tab = open_tab(tune_a)
   tab.visit(tune_b)
@@ -269,7 +271,7 @@ test "deleting a tune asks first, and leaves the others" {
   tab.reload()
   expect heading(tab) == "Ode to Joy" and my_lines(tab) == [label_b]
   expect tab.stored_keys(:local) == ["songs"]
-  expect tab.stored(:local, "songs") is some(text) and not text.contains("C4-2_D4-2_E4-2")
+  expect not saved_text(tab).contains("C4-2_D4-2_E4-2")
   choose(tab, label_b)
   expect link_of(tab) == tune_b
 }
@@ -335,4 +337,19 @@ test "a tune with the widest name can be named, found and deleted on a phone" {
   expect not tab.overflows_horizontally(role(:dialog))
   tab.tap("Delete")
   expect my_lines(tab).is_empty()
+}
+
+const unreadable_notice = "A saved tune couldn't be read. Its text is still kept in this browser."
+const too_long_a = "32.100.flowing...C4-2_D4-2_E4-2_F4-2_G4-2_A4-2_G4-4"
+
+test "a saved song that can't be read is reported once, and its text outlasts later work" {
+  set_time_limit(120s)
+  tab = open_tab(tune_a)
+  tab.store(:local, "songs", saved_text(tab).replace("4.100.", "32.100."))
+  tab.reload()
+  expect tab.is_visible(unreadable_notice) and heading(tab) == "Auld Lang Syne"
+  tab.click("Pin")
+  tab.visit(tune_b)
+  tab.reload()
+  expect saved_text(tab).contains(too_long_a) and not tab.is_visible(unreadable_notice)
 }
