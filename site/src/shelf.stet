@@ -18,8 +18,13 @@ pub data Tune { id: TuneId, code: Text = "", name: Text = "" }
 
 pub fn Tune.song(self) -> Song? { decode(@code) }
 
+// A later version of the page may have saved it. The code is empty if nothing has been saved yet.
+pub fn Tune.is_unreadable(self) -> Bool { @code != "" and @song() is none }
+
 // `has_line` says whether the current tune is in the menu yet. The latest of the others is first.
 pub data Shelf { current: Tune, has_line: Bool = false, earlier: List<Tune> = [] }
+
+pub fn Shelf.tunes(self) -> List<Tune> { [@current] + @earlier }
 
 pub fn Shelf.lines(self) -> List<Tune> {
   if @has_line { [@current] + @earlier } else { @earlier }
@@ -68,6 +73,9 @@ pub fn Shelf.save(edit self, id: TuneId, song: Song) {
 
   // Saving one tune never changes another, or costs it its place.
   claim every tune in old @lines() { tune.id == id or @earlier.has(tune) }
+
+  // Text that can't be read is never overwritten or dropped.
+  claim every tune in old @tunes() { not tune.is_unreadable() or @tunes().has(tune) }
 
   if id != @current.id {
     line = @earlier.first_where(tune => tune.id == id)

@@ -353,3 +353,39 @@ test "a saved song that can't be read is reported once, and its text outlasts la
   tab.reload()
   expect saved_text(tab).contains(too_long_a) and not tab.is_visible(unreadable_notice)
 }
+
+type Damage = open_tune | closed_tune | whole_shelf
+type Discovery = on_reload | by_link | from_other_tab | unheard
+
+test "whatever can't be read, and however it's found, it's reported once and never overwritten" {
+  set_time_limit(240s)
+  (damage, discovery) = (each(Damage.all), each(Discovery.all))
+  tab = open_tab(tune_a)
+  rename(tab, "Mine")
+  if damage == :closed_tune { tab.click("Write your own") }
+  damaged = if damage == :whole_shelf {
+    "[{too_long_a}"
+  } else {
+    saved_text(tab).replace("4.100.flowing...C", "32.100.flowing...C")
+  }
+
+  tab.store(:local, "songs", damaged, is_heard: discovery != :unheard)
+  match discovery {
+    :on_reload => tab.reload()
+    :by_link => tab.visit(tune_b)
+
+    // Undo aims at the damaged tune, if it's closed and the page hasn't heard.
+    else => for key in ["p", "ctrl+z", "ctrl+z"] { tab.press(key) }
+  }
+
+  if discovery is :on_reload | :by_link { expect heading(tab) != "Mine" }
+  var notices = tab.count(css(".toast", showing: unreadable_notice))
+  for _ in 0..2 {
+    tab.visit(tune_b)
+    tab.press("p")
+    notices += tab.count(css(".toast", showing: unreadable_notice))
+  }
+
+  expect saved_text(tab).contains(too_long_a)
+  expect notices == 1
+}
