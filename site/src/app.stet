@@ -19,7 +19,10 @@ with Speaker = BrowserSpeaker {}
 // No tune is deleted unless the person has just said yes.
 claim before studio.delete(_) { last dialog.confirm returned true }
 
-task follow_link { links.open_linked_song() }
+task start {
+  studio.set_aside_unreadable()
+  links.open_linked_song()
+}
 
 view Page() {
   <main class="page dark tint-{studio.style.name}" on.keydown={commands.press(event)}>

@@ -14,21 +14,31 @@ pub data SavedShelf {
 
 pub SavedShelf is Json
 
-pub data Tag { id: TuneId, name: Text = "" }
+pub data Tag { id: TuneId, name: Text = "", is_set_aside: Bool = false }
 pub Tag is Json
 
+// Text that isn't a shelf at all is taken for one tune that can't be read, so it's kept as one.
+pub fn read_shelf(text: Str) -> SavedShelf? {
+  json.try_decode<SavedShelf>(text) else SavedShelf { current: text }
+}
+
 pub fn pack(shelf: Shelf) -> SavedShelf {
-  SavedShelf {
-    current: shelf.current.code,
-    earlier: shelf.earlier.map(tune => tune.code),
-    tags: ([shelf.current] + shelf.earlier).map(tune => Tag { id: tune.id, name: tune.name }),
-    has_line: shelf.has_line,
+  var saved = SavedShelf { current: shelf.current.code, has_line: shelf.has_line }
+  for place, tune in shelf.tunes() {
+    if place > 0 { saved.earlier.push(tune.code) }
+    saved.tags.push(Tag { id: tune.id, name: tune.name, is_set_aside: place > shelf.earlier.size })
   }
+
+  saved
 }
 
 pub fn SavedShelf.unpack(self) -> Shelf {
-  var shelf = Shelf { current: @tune(0, @current), has_line: @has_line }
-  for index, code in @earlier { shelf.earlier.push(@tune(index + 1, code)) }
+  var shelf = Shelf { current: @tag(0).tune(@current), has_line: @has_line }
+  for index, code in @earlier {
+    tag = @tag(index + 1)
+    edit tunes = if tag.is_set_aside { shelf.set_aside } else { shelf.earlier }
+    tunes.push(tag.tune(code))
+  }
 
   // The first version left a song's line in place while that song was open.
   if @tags.is_empty() and @earlier.find(@current) is some(index) {
@@ -39,7 +49,6 @@ pub fn SavedShelf.unpack(self) -> Shelf {
   shelf
 }
 
-fn SavedShelf.tune(self, place: Int, code: Str) -> Tune {
-  tag = @tags.get(place) else Tag { id: "{place}" }
-  Tune { id: tag.id, code, name: tag.name }
-}
+fn SavedShelf.tag(self, place: Int) -> Tag { @tags.get(place) else Tag { id: "{place}" } }
+
+fn Tag.tune(self, code: Str) -> Tune { Tune { id: @id, code, name: @name } }

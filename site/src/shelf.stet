@@ -22,9 +22,15 @@ pub fn Tune.song(self) -> Song? { decode(@code) }
 pub fn Tune.is_unreadable(self) -> Bool { @code != "" and @song() is none }
 
 // `has_line` says whether the current tune is in the menu yet. The latest of the others is first.
-pub data Shelf { current: Tune, has_line: Bool = false, earlier: List<Tune> = [] }
+// `set_aside` has the tunes that were found to be unreadable, which stay as they were found.
+pub data Shelf {
+  current: Tune,
+  has_line: Bool = false,
+  earlier: List<Tune> = [],
+  set_aside: List<Tune> = [],
+}
 
-pub fn Shelf.tunes(self) -> List<Tune> { [@current] + @earlier }
+pub fn Shelf.tunes(self) -> List<Tune> { [@current] + @earlier + @set_aside }
 
 pub fn Shelf.lines(self) -> List<Tune> {
   if @has_line { [@current] + @earlier } else { @earlier }
@@ -34,12 +40,12 @@ pub fn Shelf.lines(self) -> List<Tune> {
 pub fn Shelf.keeps_current(self) -> Bool {
   // A song with any note or pin is kept, even in a removed bar, unless it's a sample as it came.
   claim result
-    == (@has_line
+    == ((@has_line and not @current.is_unreadable())
       or (@current.song() is some(song)
         and (song.melody.notes.size > 0 or any pin in song.pins { pin is not none })
         and not any sample in Sample.all { Song.of_sample(sample) == song }))
 
-  if @has_line { return true }
+  if @has_line { return not @current.is_unreadable() }
   song = @current.song() else return false
   is_blank = song.melody.notes.is_empty() and song.pins.all(pin => pin is none)
   not is_blank and not Sample.all.any(sample => Song.of_sample(sample) == song)
@@ -72,10 +78,13 @@ pub fn Shelf.save(edit self, id: TuneId, song: Song) {
     }
 
   // Saving one tune never changes another, or costs it its place.
-  claim every tune in old @lines() { tune.id == id or @earlier.has(tune) }
+  claim every tune in old @lines() { tune.id == id or tune.is_unreadable() or @earlier.has(tune) }
 
   // Text that can't be read is never overwritten or dropped.
   claim every tune in old @tunes() { not tune.is_unreadable() or @tunes().has(tune) }
+
+  in_the_way = [@current] + @earlier.filter(tune => tune.id == id)
+  @set_aside += in_the_way.filter(tune => tune.is_unreadable())
 
   if id != @current.id {
     line = @earlier.first_where(tune => tune.id == id)
@@ -86,6 +95,26 @@ pub fn Shelf.save(edit self, id: TuneId, song: Song) {
   }
 
   @current.code = encode(song)
+}
+
+pub fn Shelf.has_unreadable(self) -> Bool {
+  @current.is_unreadable() or @earlier.any(tune => tune.is_unreadable())
+}
+
+pub fn Shelf.set_aside_unreadable(edit self) {
+  // None is left to be found again, and every tune is still there.
+  claim not @has_unreadable()
+  claim every tune in old @tunes() { @tunes().has(tune) }
+
+  // Those that can be read keep their lines.
+  claim @lines() == (old @lines()).filter(tune => not tune.is_unreadable())
+
+  @set_aside += ([@current] + @earlier).filter(tune => tune.is_unreadable())
+  @earlier.retain(tune => not tune.is_unreadable())
+  if @current.is_unreadable() {
+    @current = Tune { id: @current.id }
+    @has_line = false
+  }
 }
 
 // Names the current tune, which earns it a line. An empty name clears the one that it had.

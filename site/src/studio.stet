@@ -1,6 +1,7 @@
 // The song that's open, what's chosen in it, and the chords that follow from it.
 import page
 import storage
+import widgets/toasts
 import extra/undo { History }
 import ./drafts { Draft, without_tune }
 import ./harmony/bill { Setting }
@@ -8,11 +9,11 @@ import ./harmony/cost { Taste }
 import ./harmony/harmonizer { Harmonizer }
 import ./harmony/preferences { Style }
 import ./music/chord { Chord }
-import ./saved_shelf { SavedShelf, pack }
+import ./saved_shelf { SavedShelf, pack, read_shelf }
 import ./shelf { Name, Shelf, TuneId }
 import ./song { HalfBarIndex, Song, Tempo }
 
-live saved = storage.slot("songs", SavedShelf {}, on.outside_change: follow_other_tab())
+live saved = storage.slot("songs", SavedShelf {}, from_text: read_shelf, on.outside_change: follow_other_tab())
 pub live shelf = @saved.value.unpack()
 
 pub var tune_id: TuneId = @shelf.current.id
@@ -27,7 +28,7 @@ live draft = Draft { id: @tune_id, song: @song }
 pub live can_undo = @history.can_undo()
 pub live can_redo = @history.can_redo()
 
-pub live name = @shelf.current.name
+pub live name = @shelf.lines().first_where(tune => tune.id == @tune_id)?.name else ""
 pub live key = @song.key()
 pub live melody = @song.heard()
 
@@ -67,11 +68,13 @@ pub fn toggle_pin(chord: Chord) { change(it => it.toggle_pin(@selected, chord)) 
 
 // Begins another tune. Opening a sample or an empty song over itself leaves nothing to undo.
 pub fn begin(opened: Song) {
-  is_same = opened == @song and not @shelf.keeps_current()
+  is_same = opened == @song and @shelf.current.id == @tune_id and not @shelf.keeps_current()
   open(if is_same { @tune_id } else { page.uuid() }, opened)
 }
 
 pub fn open(id: TuneId, opened: Song) {
+  // If another tab left nothing readable, the song that's showing may be saved nowhere.
+  if @shelf.current.song() is none { show(@draft) }
   step_to(Draft { id, song: opened })
   @last_selected = 0
   @songs_opened += 1
@@ -114,18 +117,30 @@ pub fn delete(id: TuneId) {
   @history = without_tune(@history, @draft, id)
 }
 
+pub fn set_aside_unreadable() {
+  if @shelf.has_unreadable() { change_shelf(it => it.set_aside_unreadable()) }
+}
+
+// A tune is set aside just once, so that's when the person is told.
 fn change_shelf(make_change: pure fn(edit Shelf)) {
-  @saved.change(it => {
+  found_unreadable = @saved.change(it => {
     var changed = it.unpack()
+    known = changed.set_aside.size
     make_change(edit changed)
     it = pack(changed)
+    changed.set_aside.size > known
   })
+
+  if found_unreadable {
+    notice = "A saved tune couldn't be read. Its text is still kept in this browser."
+    toasts.show(notice, kind: :warning, duration: 0s)
+  }
 }
 
 // Undo would now erase the other tab's work, so the history is dropped.
 fn follow_other_tab() {
-  @song = @shelf.current.song() else return
-  @tune_id = @shelf.current.id
   @history.clear()
   @is_sliding = false
+  @song = @shelf.current.song() else return
+  @tune_id = @shelf.current.id
 }

@@ -389,3 +389,12 @@ test "whatever can't be read, and however it's found, it's reported once and nev
   expect saved_text(tab).contains(too_long_a)
   expect notices == 1
 }
+
+test "the tune that's showing isn't lost when another tab saves one that can't be read" {
+  set_time_limit(120s)
+  tab = open_tab(tune_b)
+  tab.store(:local, "songs", `{"current":"` + too_long_a + `"}`)
+  choose(tab, "Ode to Joy")
+  expect tab.is_visible(unreadable_notice) and saved_text(tab).contains(too_long_a)
+  expect my_lines(tab) == [label_b]
+}
