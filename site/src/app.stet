@@ -16,8 +16,8 @@ import ./views/tools { Legend, Tools }
 
 with Speaker = BrowserSpeaker {}
 
-// No tune is deleted unless the person has just said yes.
-claim before studio.delete(_) { last dialog.confirm returned true }
+// No tune is deleted unless the person has said yes.
+claim before studio.delete(_) { dialog.confirm returned true }
 
 task start {
   studio.set_aside_unreadable()

@@ -94,6 +94,12 @@ pub fn Shelf.save(edit self, id: TuneId, song: Song) {
     @current = line else Tune { id }
   }
 
+  prove every tune in old @earlier {
+    not tune.is_unreadable() or @earlier.has(tune) or @set_aside.has(tune)
+  }
+
+  prove not (old @current).is_unreadable() or @set_aside.has(old @current)
+  prove every tune in old @set_aside { @set_aside.has(tune) }
   @current.code = encode(song)
 }
 
