@@ -94,6 +94,7 @@ pub fn Shelf.save(edit self, id: TuneId, song: Song) {
     @current = line else Tune { id }
   }
 
+  // Wherever an unreadable tune was, it's now on one of the two lists.
   prove every tune in old @earlier {
     not tune.is_unreadable() or @earlier.has(tune) or @set_aside.has(tune)
   }

@@ -1,8 +1,8 @@
 // The song that's open, what's chosen in it, and the chords that follow from it.
 import page
 import storage
-import widgets/toasts
 import extra/undo { History }
+import widgets/toasts
 import ./drafts { Draft, without_tune }
 import ./harmony/bill { Setting }
 import ./harmony/cost { Taste }
@@ -13,7 +13,9 @@ import ./saved_shelf { SavedShelf, pack, read_shelf }
 import ./shelf { Name, Shelf, TuneId }
 import ./song { HalfBarIndex, Song, Tempo }
 
-live saved = storage.slot("songs", SavedShelf {}, from_text: read_shelf, on.outside_change: follow_other_tab())
+live saved =
+  storage.slot("songs", SavedShelf {}, from_text: read_shelf, on.outside_change: follow_other_tab())
+
 pub live shelf = @saved.value.unpack()
 
 pub var tune_id: TuneId = @shelf.current.id
