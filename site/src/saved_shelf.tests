@@ -17,5 +17,6 @@ test "the first version, which drops the fields that it doesn't know, keeps ever
   saved = pack(shelf)
   after = SavedShelf { current: saved.current, earlier: saved.earlier }.unpack()
   expect after.current.code == shelf.current.code
-  expect shelf.earlier.all(tune => after.lines().any(line => line.code == tune.code))
+  codes = after.lines().map(line => line.code)
+  expect (shelf.earlier + shelf.set_aside).all(tune => codes.has(tune.code))
 }
