@@ -1,4 +1,4 @@
-import test_tabs { css }
+import test_tabs { css, open_tab }
 import ./page_helpers {
   chart, click_roll, measure, open_empty, open_twinkle, place, point, read_all,
 }
@@ -61,6 +61,13 @@ test "a bar that's removed comes back with its notes" {
   expect read_all(tab, ".note") == "F F C C" and chart(tab, "plain") == "F F"
   tab.click("Add a bar")
   expect read_all(tab, ".note") == "F F C C D D C"
+}
+
+test "a tune has up to 32 bars" {
+  tab = open_tab("/?tune=31.100.flowing..63-21.r-255_C4-1")
+  tab.click("Add a bar")
+  expect tab.is_visible("32 bars") and tab.is_disabled("Add a bar")
+  expect read_all(tab, ".note") == "C" and read_all(tab, ".pinned .symbol") == "Am Am Am"
 }
 
 test "choosing a key changes the chords and not the melody" {

@@ -12,12 +12,12 @@ test "a damaged code is refused" {
   code = each(
     "",
     "0.96.held...",
-    "17.96.held...",
+    "33.96.held...",
     "1.0.held...",
     "1.96.polka...",
     "1.96.held.24..",
     "1.96.held.-1..",
-    "1.96.held..32-0.",
+    "1.96.held..64-0.",
     "1.96.held..0-108.",
     "1.96.held..0.",
     "1.96.held...A4-",

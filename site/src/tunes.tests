@@ -340,12 +340,12 @@ test "a tune with the widest name can be named, found and deleted on a phone" {
 }
 
 const unreadable_notice = "A saved tune couldn't be read. Its text is still kept in this browser."
-const too_long_a = "32.100.flowing...C4-2_D4-2_E4-2_F4-2_G4-2_A4-2_G4-4"
+const too_long_a = "33.100.flowing...C4-2_D4-2_E4-2_F4-2_G4-2_A4-2_G4-4"
 
 test "a saved song that can't be read is reported once, and its text outlasts later work" {
   set_time_limit(120s)
   tab = open_tab(tune_a)
-  tab.store(:local, "songs", saved_text(tab).replace("4.100.", "32.100."))
+  tab.store(:local, "songs", saved_text(tab).replace("4.100.", "33.100."))
   tab.reload()
   expect tab.is_visible(unreadable_notice) and heading(tab) == "Auld Lang Syne"
   tab.click("Pin")
@@ -366,7 +366,7 @@ test "whatever can't be read, and however it's found, it's reported once and nev
   damaged = if damage == :whole_shelf {
     "[{too_long_a}"
   } else {
-    saved_text(tab).replace("4.100.flowing...C", "32.100.flowing...C")
+    saved_text(tab).replace("4.100.flowing...C", "33.100.flowing...C")
   }
 
   tab.store(:local, "songs", damaged, is_heard: discovery != :unheard)

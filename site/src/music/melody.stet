@@ -2,7 +2,7 @@
 
 pub const steps_per_half_bar = 4
 pub const steps_per_bar = 8
-pub const max_bars = 16
+pub const max_bars = 32
 pub const max_steps = max_bars * steps_per_bar
 
 // The piano roll runs from the G below middle C to the A two octaves and a tone above it.

@@ -75,9 +75,9 @@ test "the file ends where the loop does, and has the tempo that's set" {
 }
 
 test "the longest tune is downloaded whole" {
-  tab = open_tab("/?tune=16.96.flowing...{"G3-1_A5-1_".repeat(64)}")
+  tab = open_tab("/?tune=32.96.flowing...{"G3-1_A5-1_".repeat(128)}")
   expect download(tab, "Adventurous").part("lead")
-    == List.filled_by(128, step => (Int(step), 1, if step % 2 == 0 { 55 } else { 81 }))
+    == List.filled_by(256, step => (Int(step), 1, if step % 2 == 0 { 55 } else { 81 }))
 }
 
 test "a file has its loop's closing rests, with any accompaniment" {
