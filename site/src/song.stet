@@ -7,6 +7,7 @@ import ./harmony/stated
 import ./music/chord { Chord }
 import ./music/key { Key, estimate_key }
 import ./music/melody { Length, Melody, max_bars, steps_per_bar }
+import ./music/meter { Bars, Grid, Meter }
 import ./music/samples { Sample }
 import ./sound/arrangement { Pattern }
 
@@ -14,7 +15,6 @@ pub const max_half_bars = 2 * max_bars
 pub const slowest_tempo = 50
 pub const fastest_tempo = 180
 
-pub type Bars = Int where 1 <= it <= max_bars
 pub type HalfBarIndex = Int where 0 <= it < max_half_bars
 
 pub fn half_bar_name(index: Size) -> Text {
@@ -28,11 +28,13 @@ pub type Tempo = Int where slowest_tempo <= it <= fastest_tempo
 pub data Song {
   melody: Melody = Melody(),
   bars: Bars = 4,
+  meter: Meter = :four_four,
+  pickup: Size = 0,
   pins: [Chord?; max_half_bars] = [none; max_half_bars],
   chosen_key: Key? = none,
   tempo: Tempo = 100,
   pattern: Pattern = :flowing,
-}
+} where pickup < meter.steps
 
 pub fn Song.of_sample(sample: Sample) -> Song {
   melody = sample.melody()
@@ -44,15 +46,18 @@ pub fn Song.title(self) -> Text {
   Sample.all.first_where(sample => sample.melody() == @melody)?.title else "Your tune"
 }
 
-pub fn Song.steps(self) -> Length { @bars * steps_per_bar }
+pub fn Song.grid(self) -> Grid { Grid { bars: @bars, meter: @meter, pickup: @pickup } }
 
-pub fn Song.half_bar_count(self) -> Size { 2 * @bars }
+pub fn Song.steps(self) -> Length { @grid().steps() }
+
+pub fn Song.half_bar_count(self) -> Size { @grid().half_bar_count() }
 
 // The part of the melody that's inside the loop.
 pub fn Song.heard(self) -> Melody {
-  claim every note in @melody.notes { note.end() > 8 * @bars or result.notes.has(note) }
+  spec end = stated.loop_length(@grid())
+  claim every note in @melody.notes { note.end() > end or result.notes.has(note) }
   claim every step: Int {
-    result.pitch_at(step) == if step < 8 * @bars { @melody.pitch_at(step) } else { none }
+    result.pitch_at(step) == if step < end { @melody.pitch_at(step) } else { none }
   }
 
   @melody.within(0, @steps())
@@ -60,7 +65,7 @@ pub fn Song.heard(self) -> Melody {
 
 pub fn Song.key(self) -> Key { @chosen_key else estimate_key(@heard()) }
 
-pub fn Song.half_bars(self) -> List<HalfBar> { half_bars(@heard(), @key(), @half_bar_count()) }
+pub fn Song.half_bars(self) -> List<HalfBar> { half_bars(@heard(), @key(), @grid()) }
 
 pub fn Song.pin_count(self) -> Size { @pins[..@half_bar_count()].count(pin => pin is not none) }
 
@@ -86,7 +91,7 @@ pub fn Song.clear_pins(edit self) {
 }
 
 pub fn Song.version(self, harmonizer: Harmonizer) -> Version {
-  require harmonizer.taste.key == @key()
+  require harmonizer.taste.key == @key() and harmonizer.taste.meter == @meter
 
   // There's a chord for each half bar, and each pinned chord is in its place.
   claim result.chords.size == 2 * @bars
@@ -106,12 +111,12 @@ pub fn Song.version(self, harmonizer: Harmonizer) -> Version {
       loop_cost(harmonizer.taste, tune, chords, 0) == @stated_cost(harmonizer.taste.style, chords)
     }
   } by {
-    totals_agree(harmonizer.taste, @heard(), tune, chords, 0)
+    totals_agree(harmonizer.taste, @heard(), @grid(), tune, chords, 0)
   }
 
   harmonizer.harmonize(tune, @pins[..@half_bar_count()])
 }
 
 pub spec fn Song.stated_cost(self, style: Style, chords: [Chord]) -> Int {
-  stated.total_cost(@key(), style, @heard(), chords)
+  stated.total_cost(@key(), style, @heard(), @grid(), chords)
 }

@@ -1,10 +1,14 @@
 import ./harmony/cost { Taste }
 import ./harmony/preferences { Style }
-import ./helpers { a_minor, c_major, chord_named, tune }
+import ./helpers { a_minor, c_major, chord_named, happy_birthday, tune }
 
-fn chords(song: Song, style: Style) -> List<Chord> {
-  song.version(Harmonizer(Taste { key: song.key(), style })).chords
+fn version(song: Song, style: Style) -> Version {
+  song.version(Harmonizer(Taste { key: song.key(), meter: song.meter, style }))
 }
+
+fn chords(song: Song, style: Style) -> List<Chord> { version(song, style).chords }
+
+fn costs(song: Song) -> List<Int> { Style.all.map(style => version(song, style).cost) }
 
 fn count_minor(chords: [Chord]) -> Int { chords.count(chord => chord.holds(chord.root + 3)) }
 
@@ -34,4 +38,16 @@ test "a pin outlasts a change of key, and a loop that's shortened and lengthened
   expect chords(song, :plain).size == 2
   song.bars = max_bars
   expect chords(song, :plain)[7] == chord_named("E7")
+}
+
+test "the costs follow the meter and the pickup" {
+  song = Song { melody: tune(happy_birthday), bars: 6 }
+  expect costs(song) == [94, 70, 140]
+  expect costs(Song { ..song, bars: 8, meter: :three_four }) == [133, 88, 159]
+  expect costs(Song { ..song, bars: 8, meter: :three_four, pickup: 2 }) == [86, 74, 131]
+}
+
+test "a chord that spans the loop's end pays once, for the notes at both ends" {
+  song = Song { melody: tune("G4-2 A4-2 B4-2 D5-1 C5-1"), bars: 1, chosen_key: c_major, pickup: 7 }
+  expect costs(song) == [26, 20, 32]
 }

@@ -4,6 +4,13 @@ test "a link's numbers keep their meaning" {
   var song = Song { melody: tune("A4-8"), bars: 1, tempo: 96, pattern: :held, chosen_key: a_minor }
   song.toggle_pin(1, chord_named("E7"))
   expect decode("1.96.held.21.1-28.A4-8") == song
+  for (ending, meter, pickup) in [
+    ("4-4.7", Meter.four_four, 7),
+    ("3-4.2", Meter.three_four, 2),
+    ("6-8.0", Meter.six_eight, 0),
+  ] {
+    expect decode("1.96.held.21.1-28.A4-8.{ending}") == Song { ..song, meter, pickup }
+  }
 }
 
 test "a song reads back as it was written" (song: Song) { expect decode(encode(song)) == song }
@@ -21,6 +28,14 @@ test "a damaged code is refused" {
     "1.96.held..0-108.",
     "1.96.held..0.",
     "1.96.held...A4-",
+    "1.96.held...A4-8.3-4",
+    "1.96.held...A4-8..",
+    "1.96.held...A4-8.5-4.0",
+    "1.96.held...A4-8.4-4.8",
+    "1.96.held...A4-8.3-4.6",
+    "1.96.held...A4-8.6-8.6",
+    "1.96.held...A4-8.3-4.-1",
+    "1.96.held...A4-8.3-4.2.0",
   )
   expect decode(code) is none
 }

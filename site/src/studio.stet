@@ -32,9 +32,11 @@ pub live can_redo = @history.can_redo()
 
 pub live name = @shelf.lines().first_where(tune => tune.id == @tune_id)?.name else ""
 pub live key = @song.key()
+pub live meter = @song.meter
 pub live melody = @song.heard()
 
-live harmonizers = Style.all.map(each_style => Harmonizer(Taste { key: @key, style: each_style }))
+live harmonizers =
+  Style.all.map(each_style => Harmonizer(Taste { key: @key, meter: @meter, style: each_style }))
 
 // There's one for each style, in the same order.
 pub live versions = @harmonizers.map(harmonizer => @song.version(harmonizer))
@@ -44,8 +46,12 @@ pub live chords = @versions[Int(@style)].chords
 pub live selected: HalfBarIndex = min(@last_selected, @song.half_bar_count() - 1)
 pub live selected_chord = @chords[@selected]
 
-pub live setting =
-  Setting.at(Taste { key: @key, style: @style }, @song.half_bars(), @chords, @selected)
+pub live setting = Setting.at(
+  Taste { key: @key, meter: @meter, style: @style },
+  @song.half_bars(),
+  @chords,
+  @selected,
+)
 
 pub fn select(index: HalfBarIndex) { @last_selected = index }
 

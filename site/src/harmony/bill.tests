@@ -1,11 +1,13 @@
 import ../music/chord { all_chords }
+import ../music/meter { Meter }
 import ../song { Song }
 import ./harmonizer { Harmonizer }
 import ./preferences { Style }
 
 test "the bills add up to the version's cost, and no other chord has a smaller one" {
-  song = Song.of_sample(:korobeiniki)
-  taste = Taste { key: song.key(), style: Style.all[each(0..3)] }
+  (meter, pickup) = each((Meter.four_four, 0), (Meter.three_four, 3), (Meter.six_eight, 5))
+  song = Song { ..Song.of_sample(:korobeiniki), meter, pickup }
+  taste = Taste { key: song.key(), meter: song.meter, style: Style.all[each(0..3)] }
   version = song.version(Harmonizer(taste))
   var by_arrivals = 0, by_departures = 0
   for index, chord in version.chords {

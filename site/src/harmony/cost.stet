@@ -1,44 +1,60 @@
 // Adds up what a progression costs. These are the figures that the page shows.
 import ../music/chord { Chord }
 import ../music/key { Key }
-import ../music/melody { Melody, Note, steps_per_half_bar }
+import ../music/melody { Melody, Note }
+import ../music/meter { Grid, Meter }
 import ./charges { color_charge, motion_charges, note_charge, role_charge }
 import ./preferences { Charge, Style }
 import ./stated
 
-// All that a chord's cost needs to know of the melody. An anchor is where the home chord is
-// expected.
-pub data HalfBar { notes: List<Note>, is_anchor: Bool }
+// All that a chord's cost needs to know of the melody. The pickup says where the notes are in their
+// bar. An anchor is where the home chord is expected.
+pub data HalfBar { notes: List<Note>, pickup: Size, is_anchor: Bool }
 
-pub fn half_bars(melody: Melody, key: Key, count: Size) -> List<HalfBar> {
-  claim result.size == count
-  claim every i, half_bar in result { half_bar.notes == melody.half_bar(i) }
-  claim every i, half_bar in result { half_bar.is_anchor == stated.expects_home(key, melody, i) }
+pub fn half_bars(melody: Melody, key: Key, grid: Grid) -> List<HalfBar> {
+  claim result.size == 2 * grid.bars
+  claim every i, half_bar in result {
+    half_bar.notes == grid.notes_in(melody, i) and half_bar.pickup == grid.pickup
+  }
 
-  List.filled_by(count, index => HalfBar {
-    notes: melody.half_bar(index),
-    is_anchor: index == 0 or index == homecoming(melody, key),
+  claim every i, half_bar in result {
+    half_bar.is_anchor == stated.expects_home(key, melody, grid, i)
+  }
+
+  List.filled_by(grid.half_bar_count(), index => HalfBar {
+    notes: grid.notes_in(melody, index),
+    pickup: grid.pickup,
+    is_anchor: index == 0 or is_homecoming(melody, key, grid, index),
   })
 }
 
-// The half bar in which the tune's last note starts, if that note is the tonic.
-fn homecoming(melody: Melody, key: Key) -> Int? {
-  last = try melody.notes.last()
-  if key.degree(last.pitch) == 0 { last.start / steps_per_half_bar } else { none }
+// Whether the tune's last note is the tonic, and starts in this half bar.
+fn is_homecoming(melody: Melody, key: Key, grid: Grid, half_bar: Size) -> Bool {
+  last = melody.notes.last() else return false
+  key.degree(last.pitch) == 0 and grid.half_bar_at(last.start) == half_bar
 }
 
 // The ear judges a chord mostly by the note that it arrives with, and least by those off the beat.
-const step_weights = [4, 1, 2, 1]
-
-spec fn stated_weight(note: Note) -> Int {
-  range_list(note.start, note.start + note.length).sum(stated.times_counted)
+// There's a weight for each step of the bar.
+table step_weights(meter: Meter) -> [u8] {
+  :four_four  => [4, 1, 2, 1, 4, 1, 2, 1]
+  :three_four => [4, 1, 2, 1, 2, 1]
+  :six_eight  => [4, 1, 2, 4, 1, 2]
 }
 
-fn weight(note: Note) -> Int {
-  claim result == stated_weight(note)
+spec fn stated_weight(note: Note, meter: Meter, pickup: Int) -> Int {
+  range_list(note.start, note.start + note.length)
+    .sum(eighth => stated.times_counted(meter, pickup, eighth))
+}
+
+fn weight(note: Note, meter: Meter, pickup: Size) -> Int {
+  claim result == stated_weight(note, meter, pickup)
 
   var total = 0
-  for step in note.start..note.end() { total += step_weights[step % steps_per_half_bar] }
+  for step in note.start..note.end() {
+    total += step_weights(meter)[(step - pickup).floor_mod(meter.steps)]
+  }
+
   total
 }
 
@@ -47,24 +63,28 @@ pub data Item { charge: Charge, points: Int }
 
 pub fn points(items: [Item]) -> Int { items.sum(item => item.points) }
 
-// One version's preferences, in one key.
-pub data Taste { key: Key, style: Style }
+// One version's preferences, in one key and meter.
+pub data Taste { key: Key, meter: Meter, style: Style }
 
 // What the help says that a chord pays for these notes, in a half bar, and for a move.
-pub spec fn Taste.stated_holding(self, notes: [Note], chord: Chord) -> Int {
-  notes.sum(note => stated_weight(note) * stated.note_price(@key, @style, chord, note.pitch))
+pub spec fn Taste.stated_holding(self, notes: [Note], pickup: Int, chord: Chord) -> Int {
+  notes.sum(
+    note => stated_weight(note, @meter, pickup) * stated.note_price(@key, @style, chord, note.pitch)
+  )
 }
 
 pub spec fn Taste.stated_placing(self, half_bar: HalfBar, chord: Chord) -> Int {
-  @stated_holding(half_bar.notes, chord)
+  @stated_holding(half_bar.notes, half_bar.pickup, chord)
     + stated.chord_cost(@key, @style, chord, half_bar.is_anchor)
 }
 
 pub spec fn Taste.stated_moving(self, from: Chord, to: Chord, crosses_bar: Bool) -> Int {
-  stated.moving_cost(@key, @style, from, to, crosses_bar)
+  stated.moving_cost(@key, @meter, @style, from, to, crosses_bar)
 }
 
 fn Taste.item(self, charge: Charge, times: Int = 1) -> Item {
+  // Otherwise a waltz would change chords on every third beat.
+  if charge is :held and @meter is :three_four { return Item { charge, points: 0 } }
   Item { charge, points: times * charge.price(@style) }
 }
 
@@ -87,10 +107,11 @@ pub fn Taste.placing(self, half_bar: HalfBar, chord: Chord) -> List<Item> {
   var items = List<Item>()
   for at, note in half_bar.notes {
     invariant every item in items { item.charge.topic == :melody }
-    invariant items.sum(item => item.points) == @stated_holding(half_bar.notes[..at], chord)
+    invariant items.sum(item => item.points)
+      == @stated_holding(half_bar.notes[..at], half_bar.pickup, chord)
 
     charge = note_charge(@key, chord, note.pitch) else continue
-    items.push(@item(charge, times: weight(note)))
+    items.push(@item(charge, times: weight(note, @meter, half_bar.pickup)))
   }
 
   prove stated.kind_row(chord) == color_charge(chord.quality)

@@ -1,13 +1,13 @@
 import ../helpers { a_minor, c_major, chord_named, tune }
 
-const plain = Taste { key: c_major, style: :plain }
+const plain = Taste { key: c_major, meter: :four_four, style: :plain }
 
 fn lines(items: [Item]) -> Text {
   items.map(item => "{item.charge.name} {item.points}").join(", ")
 }
 
 fn placed(melody: Str, chord: Str) -> Text {
-  lines(plain.placing(half_bars(tune(melody), c_major, 1)[0], chord_named(chord)))
+  lines(plain.placing(half_bars(tune(melody), c_major, Grid { bars: 1 })[0], chord_named(chord)))
 }
 
 fn moved(from: Str, to: Str, crosses_bar: Bool = true) -> Text {
@@ -18,6 +18,25 @@ test "a note outside the chord costs more when it's long or on the beat" {
   expect placed("E4-3 D4-1", "C") == "outside_note 4, primary 0, bright 0"
   expect placed("E4-2 D4-2", "C") == "outside_note 12, primary 0, bright 0"
   expect placed("D4-2 E4-2", "C") == "outside_note 20, primary 0, bright 0"
+}
+
+// How many times each eighth of a bar counts, going by the price of a D there under C major.
+fn counts(meter: Meter, pickup: Size) -> List<Int> {
+  (taste, grid) = (Taste { ..plain, meter }, Grid { bars: 1, meter, pickup })
+  List.filled_by(meter.steps, step => {
+    var melody = Melody()
+    melody.add(Note { start: step, length: 1, pitch: 62 })
+    half_bars(melody, c_major, grid).sum(half => points(taste.placing(half, chord_named("C")))) / 4
+  })
+}
+
+test "an eighth counts by its place in the bar, even in a pickup" {
+  expect counts(:four_four, 0) == [4, 1, 2, 1, 4, 1, 2, 1]
+  expect counts(:three_four, 0) == [4, 1, 2, 1, 2, 1]
+  expect counts(:six_eight, 0) == [4, 1, 2, 4, 1, 2]
+  expect counts(:four_four, 1) == [1, 4, 1, 2, 1, 4, 1, 2]
+  expect counts(:three_four, 2) == [2, 1, 4, 1, 2, 1]
+  expect counts(:six_eight, 5) == [1, 2, 4, 1, 2, 4]
 }
 
 test "a semitone rubs inside the key, and clashes outside it" {
@@ -59,8 +78,8 @@ test "♭VII7 resolves by stepping up to I, and not to vii°" {
 }
 
 test "home is expected at the start, and under a last note that's the tonic" {
-  expect half_bars(tune("E4-8 C4-8"), c_major, 4).map(half => half.is_anchor)
+  expect half_bars(tune("E4-8 C4-8"), c_major, Grid { bars: 2 }).map(half => half.is_anchor)
     == [true, false, true, false]
-  expect half_bars(tune("E4-8 D4-8"), c_major, 4).map(half => half.is_anchor)
+  expect half_bars(tune("E4-8 D4-8"), c_major, Grid { bars: 2 }).map(half => half.is_anchor)
     == [true, false, false, false]
 }

@@ -1,5 +1,6 @@
 import ../helpers { c_major, chord_named, tune }
 import ../music/chord { all_chords }
+import ../music/meter { Grid }
 import ../music/spelling { chord_name }
 import ./cost { half_bars, points }
 import ./preferences { Style }
@@ -7,8 +8,9 @@ import ./preferences { Style }
 const twinkle = "C4-2 C4-2 G4-2 G4-2 A4-2 A4-2 G4-4 F4-2 F4-2 E4-2 E4-2 D4-2 D4-2 C4-4"
 
 fn chart(melody: Str, style: Style, pins: [Chord?]) -> Text {
-  harmonizer = Harmonizer(Taste { key: c_major, style })
-  version = harmonizer.harmonize(half_bars(tune(melody), c_major, pins.size), pins)
+  harmonizer = Harmonizer(Taste { key: c_major, meter: :four_four, style })
+  version =
+    harmonizer.harmonize(half_bars(tune(melody), c_major, Grid { bars: pins.size / 2 }), pins)
   version.chords.map(chord => chord_name(c_major, chord)).join(" ")
 }
 
@@ -41,8 +43,8 @@ fn slow_cost(taste: Taste, halves: [HalfBar], chords: [Chord]) -> Int {
 }
 
 test "between two pins, no first and last chord do better" {
-  taste = Taste { key: c_major, style: Style.all[each(0..3)] }
-  halves = half_bars(tune(twinkle), c_major, 4)
+  taste = Taste { key: c_major, meter: :four_four, style: Style.all[each(0..3)] }
+  halves = half_bars(tune(twinkle), c_major, Grid { bars: 2 })
   (second, third) = (chord_named("E7"), chord_named("Fm"))
   version = Harmonizer(taste).harmonize(halves, [none, second, third, none])
   costs = all_chords.flat_map(first => all_chords.map(last => slow_cost(taste, halves, [

@@ -3,11 +3,13 @@ import ../helpers { c_major }
 import ../music/chord { Chord, all_chords }
 import ../music/key { Key }
 import ../music/melody { Note, Pitch }
+import ../music/meter { Meter }
 import ./cost { HalfBar, Item, Taste }
 
 // A chord that follows `before`, under one note that's off the beat, and so counts once.
 data Scene {
   key: Key,
+  meter: Meter = :four_four,
   before: Chord,
   chord: Chord,
   pitch: Pitch,
@@ -16,8 +18,13 @@ data Scene {
 }
 
 fn Scene.items(self, style: Style) -> List<Item> {
-  taste = Taste { key: @key, style }
-  half_bar = HalfBar { notes: [Note { start: 1, length: 1, pitch: @pitch }], is_anchor: @is_anchor }
+  taste = Taste { key: @key, meter: @meter, style }
+  half_bar = HalfBar {
+    notes: [Note { start: 1, length: 1, pitch: @pitch }],
+    pickup: 0,
+    is_anchor: @is_anchor,
+  }
+
   taste.placing(half_bar, @chord) + taste.moving(@before, @chord, @starts_bar)
 }
 
@@ -88,7 +95,8 @@ test "a price is charged once where its label is true, and nowhere else" (
     items = scene.items(style)
     for charge in Charge.all {
       is_true = scene.is_true(charge) else continue
-      stated: List<Item> = if is_true { [Item { charge, points: charge.price(style) }] } else { [] }
+      points = if charge == :held and scene.meter == :three_four { 0 } else { charge.price(style) }
+      stated: List<Item> = if is_true { [Item { charge, points }] } else { [] }
       expect items.filter(item => item.charge == charge) == stated
     }
   }

@@ -5,6 +5,7 @@
 import ../music/chord { Chord }
 import ../music/key { Key, Mode }
 import ../music/melody { Melody, Pitch, max_steps }
+import ../music/meter { Grid, Meter }
 import ./preferences { Charge, Style }
 
 // How many semitones it is from `low` up to `high`, leaving out octaves.
@@ -46,13 +47,33 @@ pub spec fn note_row(key: Key, chord: Chord, pitch: Int) -> Charge? {
   if leaves_key { :clashing_note } else { :rubbing_note }
 }
 
-// "The first in a half bar counts four times, and the third counts twice."
-pub spec fn times_counted(eighth: Int) -> Int {
-  match eighth % 4 {
-    0 => 4
-    2 => 2
-    else => 1
+// "In 4/4, each chord's eighths count 4, 1, 2 and 1 times. In 3/4, the first chord's count 4, 1, 2
+// and 1, and the second's 2 and 1. In 6/8, each chord's count 4, 1 and 2."
+spec fn counts(meter: Meter) -> ([Int], [Int]) {
+  match meter {
+    :four_four => ([4, 1, 2, 1], [4, 1, 2, 1])
+    :three_four => ([4, 1, 2, 1], [2, 1])
+    :six_eight => ([4, 1, 2], [4, 1, 2])
   }
+}
+
+spec fn bar_length(meter: Meter) -> Int { counts(meter).0.size + counts(meter).1.size }
+
+pub spec fn loop_length(grid: Grid) -> Int { grid.bars * bar_length(grid.meter) }
+
+// "A pickup completes the last bar, so it sounds under that bar's chords, and counts by its place
+// there."
+pub spec fn times_counted(meter: Meter, pickup: Int, eighth: Int) -> Int {
+  (first, second) = counts(meter)
+  place = (eighth - pickup).floor_mod(bar_length(meter))
+  if place < first.size { first[place] } else { second[place - first.size] }
+}
+
+// Which of the loop's chords an eighth sounds under, where bar 1's first is 0.
+pub spec fn chord_over(grid: Grid, eighth: Int) -> Int {
+  since_bar_1 = eighth - grid.pickup + if eighth < grid.pickup { loop_length(grid) } else { 0 }
+  (bar, place) = (since_bar_1 / bar_length(grid.meter), since_bar_1 % bar_length(grid.meter))
+  if place < counts(grid.meter).0.size { 2 * bar } else { 2 * bar + 1 }
 }
 
 // "A chord pays for one place in the key, the first that fits: in the key, the dominant of another
@@ -101,11 +122,11 @@ pub spec fn is_home(key: Key, chord: Chord) -> Bool {
   }
 }
 
-// Home is "expected in the first half bar, and in the one where the tune's last note starts, if
-// that's the tonic."
-pub spec fn expects_home(key: Key, melody: Melody, half_bar: Int) -> Bool {
+// Home is "expected at bar 1's first chord. If the tune's last note is the tonic, it's also
+// expected where that note starts."
+pub spec fn expects_home(key: Key, melody: Melody, grid: Grid, half_bar: Int) -> Bool {
   half_bar == 0 or any note in melody.notes {
-    4 * half_bar <= note.start < 4 * half_bar + 4
+    chord_over(grid, note.start) == half_bar
       and up(key.tonic, note.pitch) == 0
       and every other in melody.notes { other.start <= note.start }
   }
@@ -151,11 +172,20 @@ spec fn price(row: Charge?, style: Style) -> Int {
   if row is some(charge) { charge.price(style) } else { 0 }
 }
 
-// "Following the last chord", where "a held chord pays only for being held".
-pub spec fn moving_cost(key: Key, style: Style, from: Chord, to: Chord, crosses_bar: Bool) -> Int {
+// "Following the last chord", where "a held chord pays only for being held", and "in 3/4,
+// the same chord within the bar is free in every version".
+pub spec fn moving_cost(
+  key: Key,
+  meter: Meter,
+  style: Style,
+  from: Chord,
+  to: Chord,
+  crosses_bar: Bool,
+) -> Int {
   opaque
 
   if from == to {
+    if meter == :three_four and not crosses_bar { return 0 }
     return price(if crosses_bar { :held_over } else { :held }, style)
   }
 
@@ -184,22 +214,53 @@ pub spec fn note_price(key: Key, style: Style, chord: Chord, pitch: Pitch?) -> I
 }
 
 // "Those are for each eighth note that sounds."
-pub spec fn eighth_cost(key: Key, style: Style, melody: Melody, chord: Chord, eighth: Int) -> Int {
+pub spec fn eighth_cost(
+  key: Key,
+  style: Style,
+  melody: Melody,
+  grid: Grid,
+  chord: Chord,
+  eighth: Int,
+) -> Int {
   if eighth < 0 or eighth >= max_steps { return 0 }
-  times_counted(eighth) * note_price(key, style, chord, melody.pitch_at(eighth))
+  times_counted(grid.meter, grid.pickup, eighth)
+    * note_price(key, style, chord, melody.pitch_at(eighth))
 }
 
 // "A chord costs points for how it holds the melody, for what it is, and for how it follows the one
 // before. The first chord follows the last, since the tune loops."
-pub spec fn total_cost(key: Key, style: Style, melody: Melody, chords: [Chord]) -> Int {
-  range_list(0, chords.size).sum(i => share(key, style, melody, chords, i))
+pub spec fn total_cost(key: Key, style: Style, melody: Melody, grid: Grid, chords: [Chord]) -> Int {
+  range_list(0, chords.size).sum(i => share(key, style, melody, grid, chords, i))
 }
 
 // One half bar's part of that, with the move that leaves it.
-pub spec fn share(key: Key, style: Style, melody: Melody, chords: [Chord], i: Int) -> Int {
+pub spec fn share(
+  key: Key,
+  style: Style,
+  melody: Melody,
+  grid: Grid,
+  chords: [Chord],
+  i: Int,
+) -> Int {
   if i < 0 or i >= chords.size { return 0 }
   next = if i + 1 < chords.size { chords[i + 1] } else { chords[0] }
-  range_list(4 * i, 4 * i + 4).sum(eighth => eighth_cost(key, style, melody, chords[i], eighth))
-    + chord_cost(key, style, chords[i], expects_home(key, melody, i))
-    + moving_cost(key, style, chords[i], next, i % 2 == 1)
+  holding_cost(key, style, melody, grid, chords[i], i)
+    + chord_cost(key, style, chords[i], expects_home(key, melody, grid, i))
+    + moving_cost(key, grid.meter, style, chords[i], next, i % 2 == 1)
+}
+
+// What a chord pays in one half bar for the eighths that sound under it, wherever they are.
+pub spec fn holding_cost(
+  key: Key,
+  style: Style,
+  melody: Melody,
+  grid: Grid,
+  chord: Chord,
+  i: Int,
+) -> Int {
+  range_list(0, loop_length(grid)).sum(eighth => if chord_over(grid, eighth) == i {
+    eighth_cost(key, style, melody, grid, chord, eighth)
+  } else {
+    0
+  })
 }

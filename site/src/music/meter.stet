@@ -68,7 +68,7 @@ pub fn Grid.spans(self, half_bar: Size) -> List<Span> { @wrap(@unwrapped(half_ba
 // The notes that sound in a half bar, cut to fit it, in the order that they're heard under its
 // chord.
 pub fn Grid.notes_in(self, melody: Melody, half_bar: Size) -> List<Note> {
-  span = @unwrapped(half_bar)
-  melody.within(span.start, min(span.end, @steps())).notes
-    + melody.within(span.start - @steps(), span.end - @steps()).notes
+  (span, steps) = (@unwrapped(half_bar), @steps())
+  melody.within(min(span.start, steps), min(span.end, steps)).notes
+    + melody.within(max(span.start - steps, 0), max(span.end - steps, 0)).notes
 }

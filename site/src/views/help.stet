@@ -16,9 +16,9 @@ pub view Help(on.close) {
       <IconButton label="Close" icon={icons.x} on.click={on.close()}/>
     </div>
     <p>
-      "Each half bar gets one of {chord_count} chords. A chord costs points for how it holds the "
-      "melody, for what it is, and for how it follows the one before. The first chord follows the "
-      "last, since the tune loops."
+      "Each bar gets two of {chord_count} chords. A chord costs points for how it holds the melody, "
+      "for what it is, and for how it follows the one before. The first chord follows the last, "
+      "since the tune loops."
     </p>
     <p>
       "Each version has its own prices, and shows the loop with the lowest total that keeps your "
@@ -26,8 +26,13 @@ pub view Help(on.close) {
     </p>
     <Prices topic={:melody}/>
     <p class="muted">
-      "Those are for each eighth note that sounds. The first in a half bar counts four times, and "
-      "the third counts twice."
+      "Those are for each eighth note that sounds. In 4/4, each chord's eighths count 4, 1, 2 and 1 "
+      "times. In 3/4, the first chord's count 4, 1, 2 and 1, and the second's 2 and 1. In 6/8, each "
+      "chord's count 4, 1 and 2."
+    </p>
+    <p class="muted">
+      "A pickup completes the last bar, so it sounds under that bar's chords, and counts by its "
+      "place there. A chord that spans the loop's end shows at both ends, and pays once."
     </p>
     <p class="muted">
       "A note outside the chord pays just one of the last three. It rubs if it's a semitone from a "
@@ -47,11 +52,14 @@ pub view Help(on.close) {
     </p>
     <p class="muted">
       "Home is the key's own triad on the tonic, alone or with a seventh from the key. It's "
-      "expected in the first half bar, and in the one where the tune's last note starts, if that's "
-      "the tonic."
+      "expected at bar 1's first chord. If the tune's last note is the tonic, it's also expected "
+      "where that note starts."
     </p>
     <Prices topic={:motion}/>
-    <p class="muted">"Of those, a held chord pays only for being held."</p>
+    <p class="muted">
+      "Of those, a held chord pays only for being held. In 3/4, the same chord within the bar is "
+      "free in every version."
+    </p>
     <p class="muted">
       "A dominant seventh, or the dominant of another chord, resolves by falling a fifth, or by "
       "stepping up into the key from its major third to its fourth, its fifth to its sixth, or its "

@@ -59,8 +59,12 @@ test "the help states every price that's charged, under the version that charges
 }
 
 const small_print = """
-  Those are for each eighth note that sounds. The first in a half bar counts four times, and the
-  third counts twice.
+  Those are for each eighth note that sounds. In 4/4, each chord's eighths count 4, 1, 2 and 1
+  times. In 3/4, the first chord's count 4, 1, 2 and 1, and the second's 2 and 1. In 6/8, each
+  chord's count 4, 1 and 2.
+
+  A pickup completes the last bar, so it sounds under that bar's chords, and counts by its place
+  there. A chord that spans the loop's end shows at both ends, and pays once.
 
   A note outside the chord pays just one of the last three. It rubs if it's a semitone from a note
   of the chord, and clashes instead if either of the two is outside the key. A minor key's notes are
@@ -74,10 +78,12 @@ const small_print = """
   another chord is a major triad or a dominant seventh on one of the key's notes, a fifth above
   another.
 
-  Home is the key's own triad on the tonic, alone or with a seventh from the key. It's expected in
-  the first half bar, and in the one where the tune's last note starts, if that's the tonic.
+  Home is the key's own triad on the tonic, alone or with a seventh from the key. It's expected at
+  bar 1's first chord. If the tune's last note is the tonic, it's also expected where that note
+  starts.
 
-  Of those, a held chord pays only for being held.
+  Of those, a held chord pays only for being held. In 3/4, the same chord within the bar is free in
+  every version.
 
   A dominant seventh, or the dominant of another chord, resolves by falling a fifth, or by stepping
   up into the key from its major third to its fourth, its fifth to its sixth, or its minor seventh
