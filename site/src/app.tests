@@ -39,6 +39,11 @@ test "the samples cost the least that the stated prices allow" {
   }
 }
 
+test "a tune that ends by holding its tonic ends at home" {
+  tab = open_tab("/?tune=3.100.flowing.21..C5-2_B4-2_A4-2_Gs4-2_A4-16")
+  expect chart(tab, "plain") == "Am Am Am Am Am Am" and costs(tab) == "54 48 101"
+}
+
 test "the roll marks the notes that are in the chosen version's chords" {
   tab = open_tab("/")
   expect read_all(tab, ".note:not(.belongs)") == "E F A F A D C"

@@ -28,10 +28,12 @@ pub fn half_bars(melody: Melody, key: Key, grid: Grid) -> List<HalfBar> {
   })
 }
 
-// Whether the tune's last note is the tonic, and starts in this half bar.
+// Whether the tune's last note is the tonic, and either starts in this half bar or is held into the
+// bar that it begins.
 fn is_homecoming(melody: Melody, key: Key, grid: Grid, half_bar: Size) -> Bool {
   last = melody.notes.last() else return false
-  key.degree(last.pitch) == 0 and grid.half_bar_at(last.start) == half_bar
+  is_held_into = half_bar % 2 == 0 and last.covers(grid.unwrapped(half_bar).start)
+  key.degree(last.pitch) == 0 and (grid.half_bar_at(last.start) == half_bar or is_held_into)
 }
 
 // The ear judges a chord mostly by the note that it arrives with, and least by those off the beat.

@@ -83,3 +83,23 @@ test "home is expected at the start, and under a last note that's the tonic" {
   expect half_bars(tune("E4-8 D4-8"), c_major, Grid { bars: 2 }).map(half => half.is_anchor)
     == [true, false, false, false]
 }
+
+// The half bars where home is expected, counted from 0.
+fn anchors(melody: Str, grid: Grid) -> List<Int> {
+  halves = half_bars(tune(melody), c_major, grid)
+  List.filled_by(halves.size, i => Int(i)).filter(i => halves[i].is_anchor)
+}
+
+test "a last tonic also expects home at each bar that it's held into" {
+  expect anchors("E4-5 C4-19", Grid { bars: 4 }) == [0, 1, 2, 4]
+  expect anchors("E4-5 C4-20", Grid { bars: 4 }) == [0, 1, 2, 4, 6]
+  expect anchors("E4-5 D4-20", Grid { bars: 4 }) == [0]
+  expect anchors("C4-20 E4-5", Grid { bars: 4 }) == [0]
+  expect anchors("E4-6 C4-8", Grid { bars: 3, meter: :three_four, pickup: 2 }) == [0, 1, 2]
+  expect anchors("E4-6 C4-9", Grid { bars: 3, meter: :three_four, pickup: 2 }) == [0, 1, 2, 4]
+}
+
+test "a last tonic that starts in the pickup expects home in the last bar" {
+  expect anchors("C4-1", Grid { bars: 2, pickup: 2 }) == [0, 3]
+  expect anchors("C4-9", Grid { bars: 3, meter: :six_eight, pickup: 4 }) == [0, 4]
+}

@@ -123,10 +123,12 @@ pub spec fn is_home(key: Key, chord: Chord) -> Bool {
 }
 
 // Home is "expected at bar 1's first chord. If the tune's last note is the tonic, it's also
-// expected where that note starts."
+// expected where that note starts, and at the first chord of each bar that it's held into."
 pub spec fn expects_home(key: Key, melody: Melody, grid: Grid, half_bar: Int) -> Bool {
+  bar_line = grid.pickup + half_bar / 2 * bar_length(grid.meter)
   half_bar == 0 or any note in melody.notes {
-    chord_over(grid, note.start) == half_bar
+    is_held_into = half_bar % 2 == 0 and note.start < bar_line < note.start + note.length
+    (chord_over(grid, note.start) == half_bar or is_held_into)
       and up(key.tonic, note.pitch) == 0
       and every other in melody.notes { other.start <= note.start }
   }

@@ -53,7 +53,7 @@ pub view Help(on.close) {
     <p class="muted">
       "Home is the key's own triad on the tonic, alone or with a seventh from the key. It's "
       "expected at bar 1's first chord. If the tune's last note is the tonic, it's also expected "
-      "where that note starts."
+      "where that note starts, and at the first chord of each bar that it's held into."
     </p>
     <Prices topic={:motion}/>
     <p class="muted">

@@ -80,7 +80,7 @@ const small_print = """
 
   Home is the key's own triad on the tonic, alone or with a seventh from the key. It's expected at
   bar 1's first chord. If the tune's last note is the tonic, it's also expected where that note
-  starts.
+  starts, and at the first chord of each bar that it's held into.
 
   Of those, a held chord pays only for being held. In 3/4, the same chord within the bar is free in
   every version.
