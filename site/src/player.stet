@@ -2,8 +2,8 @@
 import widgets/toasts
 import ./harmony/preferences { Style }
 import ./music/chord { Chord }
-import ./music/melody { Note, Pitch, steps_per_half_bar }
-import ./sound/arrangement { Sound, accompany, arrange }
+import ./music/melody { Note, Pitch }
+import ./sound/arrangement { Sound, arrange, audition }
 import ./sound/speaker { Speaker, Tone }
 import ./studio
 
@@ -18,11 +18,17 @@ pub var takes_turns = false
 
 // The step that's sounding.
 pub var playhead: Int? = none
-pub live sounding_half_bar = @playhead.map(step => step / steps_per_half_bar)
 
-// A step is half a beat.
+// The loop may have been shortened to end before the playhead.
+pub live sounding_half_bar: Int? = if @playhead is some(step) and step < studio.grid.steps() {
+  studio.grid.half_bar_at(step)
+} else {
+  none
+}
+
+// A step is half a quarter note, in any meter.
 pub live step_seconds = 30.0 / F64(studio.song.tempo)
-pub live sounds = arrange(studio.melody, studio.chords, studio.song.pattern)
+pub live sounds = arrange(studio.melody, studio.chords, studio.grid, studio.song.pattern)
 
 pub fn toggle() {
   if not Speaker.wake() {
@@ -94,21 +100,19 @@ fn play(sounds: [Sound], cue: Cue) {
 }
 
 // A sample would clash with the loop, so it's only played while that's stopped.
-fn play_sample(sounds: [Sound], first_step: Int) {
+fn play_sample(sounds: [Sound]) {
   if @is_playing or not Speaker.wake() { return }
   Speaker.hush()
-  play(sounds, Cue { step: first_step, time: Speaker.now() + lead_in })
+  play(sounds, Cue { step: 0, time: Speaker.now() + lead_in })
 }
 
 pub fn try_pitch(pitch: Pitch) {
-  play_sample([Sound { voice: :lead, pitch, start: 0, length: 1 }], 0)
+  play_sample([Sound { voice: :lead, pitch, start: 0, length: 1 }])
 }
 
 // Plays the selected half bar's melody over this chord.
 pub fn try_chord(chord: Chord) {
-  start = studio.selected * steps_per_half_bar
-  melody = arrange(studio.melody.within(start, start + steps_per_half_bar), [], :silent)
-  play_sample(melody + accompany(chord, studio.selected, :held), start)
+  play_sample(audition(studio.melody, chord, studio.grid, studio.selected))
 }
 
 // The same, but it stops the loop in order to be heard.

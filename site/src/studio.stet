@@ -33,6 +33,7 @@ pub live can_redo = @history.can_redo()
 pub live name = @shelf.lines().first_where(tune => tune.id == @tune_id)?.name else ""
 pub live key = @song.key()
 pub live meter = @song.meter
+pub live grid = @song.grid()
 pub live melody = @song.heard()
 
 live harmonizers =

@@ -1,6 +1,7 @@
 import codec
 import ../music/chord { Chord }
-import ../music/melody { Melody, Note, max_steps }
+import ../music/melody { Melody, Note, max_bars }
+import ../music/meter { Grid }
 import ../song { Song, Tempo }
 import ./arrangement { Pattern, arrange }
 import ./midi_helpers { read_midi }
@@ -27,14 +28,16 @@ test "a repeated note over a bass note is written byte for byte" {
 
 test "any melody reads back unaltered, over its chords and at its tempo" (
   notes: List<Note>,
-  chords: List<Chord>,
+  drawn: List<Chord>,
+  last: Chord,
   pattern: Pattern,
   tempo: Tempo,
 ) {
   var melody = Melody()
   for note in notes { melody.add(note) }
-  steps = max(max_steps, 4 * chords.size)
-  file = read_midi(write(arrange(melody, chords, pattern), steps, tempo))
+  grid = Grid { bars: max_bars }
+  chords = List.filled_by(grid.half_bar_count(), i => drawn.get(i) else last)
+  file = read_midi(write(arrange(melody, chords, grid, pattern), grid.steps(), tempo))
   expect file.microseconds_a_beat == 60_000_000 / tempo
   expect file.part("lead")
     == melody.notes.map(note => (Int(note.start), Int(note.length), Int(note.pitch)))
@@ -54,9 +57,9 @@ test "every track of any song lasts as long as its loop, and the lead is the loo
   song: Song,
   chord: Chord,
 ) {
-  sounds = arrange(song.heard(), List.filled(2 * song.bars, chord), song.pattern)
+  sounds = arrange(song.heard(), List.filled(2 * song.bars, chord), song.grid(), song.pattern)
   file = read_midi(write(sounds, song.steps(), song.tempo))
-  loop_end = 8 * song.bars
+  loop_end = song.bars * if song.meter == :four_four { 8 } else { 6 }
   expect file.track_ends == [loop_end, loop_end, loop_end, loop_end]
   expect file.part("lead") == song.melody.notes
     .filter(note => note.start < loop_end)
