@@ -1,4 +1,5 @@
 // Writes an arrangement as a standard MIDI file, with a track for each voice.
+import ../music/meter { Grid, Meter }
 import ./arrangement { Sound, Voice }
 
 const ticks_per_step = 48
@@ -11,28 +12,45 @@ const note_on = 0x90
 const track_name = 0x03
 const end_of_track = 0x2f
 const set_tempo = 0x51
+const time_signature = 0x58
 
-// Every track lasts for `steps`, so that a player which repeats the file keeps time.
-pub fn write(sounds: [Sound], steps: Int, tempo: Int) -> List<u8> {
-  require sounds.all(sound => sound.start + sound.length <= steps)
+// Every track lasts as long as the loop, so that a player which repeats the file keeps time.
+pub fn write(sounds: [Sound], grid: Grid, tempo: Int) -> List<u8> {
+  require sounds.all(sound => sound.start + sound.length <= grid.steps())
 
   var header = List<u8>()
   header.put_be16(1)  // In format 1, the tracks play together.
   header.put_be16(u16(1 + Voice.all.size))
   header.put_be16(ticks_per_beat)
 
-  var file = chunk("MThd", header) + tempo_track(tempo, steps)
+  var file = chunk("MThd", header) + tempo_track(tempo, grid)
   for voice in Voice.all {
-    file.append(voice_track(voice, sounds.filter(sound => sound.voice == voice), steps))
+    file.append(voice_track(voice, sounds.filter(sound => sound.voice == voice), grid.steps()))
   }
 
   file
 }
 
-fn tempo_track(tempo: Int, steps: Int) -> List<u8> {
+fn tempo_track(tempo: Int, grid: Grid) -> List<u8> {
   var microseconds_a_beat = List<u8>()
   microseconds_a_beat.put_be32(u32(60_000_000 / tempo))
-  track(meta_event(0, set_tempo, microseconds_a_beat[1..]), steps)
+  var events = meta_event(0, set_tempo, microseconds_a_beat[1..])
+
+  // A pickup is a short bar of its own, counted in eighths.
+  if grid.pickup > 0 {
+    events.append(meta_event(0, time_signature, [u8(grid.pickup), 3, 12, 8]))
+  }
+
+  events.append(meta_event(grid.pickup, time_signature, signature(grid.meter)))
+  track(events, grid.steps() - grid.pickup)
+}
+
+// These are the upper number, the lower as a power of two, the metronome's beat in 24ths of a
+// quarter note, and how many 32nd notes make a quarter.
+table signature(meter: Meter) -> [u8] {
+  :four_four  => [4, 2, 24, 8]
+  :three_four => [3, 2, 24, 8]
+  :six_eight  => [6, 3, 36, 8]
 }
 
 data NoteEvent { step: Int, kind: Int, pitch: Int }

@@ -18,12 +18,12 @@ test "a repeated note over a bass note is written byte for byte" {
   ]
   expected = """
     4d546864 00000006 0001 0004 0060
-    4d54726b 0000000c 00ff510307a120 8140ff2f00
-    4d54726b 0000001c 00ff03046c656164 30903c64 30803c64 00903c64 30803c64 30ff2f00
-    4d54726b 0000000d 00ff03046b657973 8140ff2f00
-    4d54726b 00000015 00ff030462617373 00923044 8140823044 00ff2f00
+    4d54726b 00000014 00ff510307a120 00ff580404021808 8300ff2f00
+    4d54726b 0000001d 00ff03046c656164 30903c64 30803c64 00903c64 30803c64 8170ff2f00
+    4d54726b 0000000d 00ff03046b657973 8300ff2f00
+    4d54726b 00000016 00ff030462617373 00923044 8140823044 8140ff2f00
     """
-  expect codec.hex(write(sounds, 4, 120)) == expected.words().list().join("")
+  expect codec.hex(write(sounds, Grid { bars: 1 }, 120)) == expected.words().list().join("")
 }
 
 test "any melody reads back unaltered, over its chords and at its tempo" (
@@ -37,7 +37,7 @@ test "any melody reads back unaltered, over its chords and at its tempo" (
   for note in notes { melody.add(note) }
   grid = Grid { bars: max_bars }
   chords = List.filled_by(grid.half_bar_count(), i => drawn.get(i) else last)
-  file = read_midi(write(arrange(melody, chords, grid, pattern), grid.steps(), tempo))
+  file = read_midi(write(arrange(melody, chords, grid, pattern), grid, tempo))
   expect file.microseconds_a_beat == 60_000_000 / tempo
   expect file.part("lead")
     == melody.notes.map(note => (Int(note.start), Int(note.length), Int(note.pitch)))
@@ -58,10 +58,21 @@ test "every track of any song lasts as long as its loop, and the lead is the loo
   chord: Chord,
 ) {
   sounds = arrange(song.heard(), List.filled(2 * song.bars, chord), song.grid(), song.pattern)
-  file = read_midi(write(sounds, song.steps(), song.tempo))
+  file = read_midi(write(sounds, song.grid(), song.tempo))
   loop_end = song.bars * if song.meter == :four_four { 8 } else { 6 }
   expect file.track_ends == [loop_end, loop_end, loop_end, loop_end]
   expect file.part("lead") == song.melody.notes
     .filter(note => note.start < loop_end)
     .map(note => (Int(note.start), min(note.length, loop_end - note.start), Int(note.pitch)))
+}
+
+test "the file states the meter, with a pickup as a short bar of its own" {
+  (meter, label) =
+    each((Meter.four_four, "4/4"), (Meter.three_four, "3/4"), (Meter.six_eight, "6/8"))
+  expect read_midi(write([], Grid { bars: 1, meter }, 100)).meters == [(0, label)]
+  for pickup in 1..meter.steps {
+    file = read_midi(write([], Grid { bars: 1, meter, pickup }, 100))
+    expect file.meters == [(0, "{pickup}/8"), (pickup, label)]
+    expect file.microseconds_a_beat == 600_000
+  }
 }

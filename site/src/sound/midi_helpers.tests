@@ -4,9 +4,10 @@
 // `start` and `length` are in eighth notes.
 pub data MidiNote { track: Text, channel: Int, start: Int, length: Int, pitch: Int }
 
-// `track_ends` are in eighth notes too.
+// `track_ends` are in eighth notes too, and so is the time at which each of `meters` begins.
 pub data MidiFile {
   microseconds_a_beat: Int? = none,
+  meters: List<(Int, Text)> = [],
   notes: List<MidiNote> = [],
   track_ends: List<Int> = [],
 }
@@ -80,6 +81,10 @@ fn MidiFile.read_track(edit self, bytes: [u8], ticks_a_beat: Int) {
       match (reader.number(1), reader.variable_number()) {
         (0x03, size) => track = reader.next(size).utf8_lossy()
         (0x51, 3) if now == 0 => @microseconds_a_beat = reader.number(3)
+        (0x58, 4) => {
+          signature = reader.next(4)
+          @meters.push((now, "{signature[0]}/{1 << signature[1]}"))
+        }
         (0x2f, 0) => break
         (kind, _) => panic("unexpected meta event {kind}")
       }

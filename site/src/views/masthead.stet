@@ -33,6 +33,6 @@ pub view Masthead() {
 }
 
 fn download_midi() {
-  bytes = midi.write(player.sounds, studio.song.steps(), studio.song.tempo)
+  bytes = midi.write(player.sounds, studio.grid, studio.song.tempo)
   Files.download(File([bytes], "melody-{studio.style.name}.mid", type: "audio/midi"))
 }

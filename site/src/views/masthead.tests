@@ -1,4 +1,5 @@
 import test_tabs { BrowserTab, open_tab }
+import ../helpers { happy_birthday }
 import ../page_helpers { chart, select_chord }
 import ../sound/midi_helpers { MidiFile, read_midi }
 
@@ -87,4 +88,17 @@ test "a file has its loop's closing rests, with any accompaniment" {
   file = read_midi(tab.downloads()[0].body)
   expect file.track_ends == [16, 16, 16, 16]
   expect file.part("lead") == [(0, 2, 60), (2, 2, 64)]
+}
+
+test "a waltz's file begins with its pickup, and has a bass on the third beat of a change" {
+  tab = open_tab("/?tune=8.100.bouncing...{happy_birthday}.3-4.2")
+  tab.click("Download as MIDI")
+  file = read_midi(tab.downloads()[0].body)
+  expect file.meters == [(0, "2/8"), (2, "3/4")] and file.track_ends == [48, 48, 48, 48]
+  expect file.part("lead")[0] == (0, 1, 67) and file.part("lead").size == 25
+
+  // Bar 1 is C C, from the third eighth, and bar 2 is G C.
+  expect file.part("bass").filter(note => note.0 < 14) == [(2, 2, 48), (8, 2, 43), (12, 2, 48)]
+  expect file.part("keys").filter(note => 2 <= note.0 < 8)
+    == [(4, 1, 55), (4, 1, 60), (4, 1, 64), (6, 1, 55), (6, 1, 60), (6, 1, 64)]
 }
