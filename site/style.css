@@ -48,8 +48,8 @@ body { background: #0e0d14 }
 
 .score { --gutter: 38px; margin: 6px 12px 10px; overflow-x: auto; scrollbar-width: thin }
 
-/* Chord names wouldn't fit under smaller cells, so a long score scrolls. A finger needs more room. */
-.sheet { --smallest-cell: 13px; min-width: calc(var(--gutter) + var(--steps) * var(--smallest-cell)) }
+/* Chord names wouldn't fit under narrower bars, so a long score scrolls. A finger needs more room. */
+.sheet { --smallest-cell: 13px; min-width: calc(var(--gutter) + var(--bars) * 8 * var(--smallest-cell)) }
 @media (pointer: coarse) {
   .sheet { --smallest-cell: 18px }
 }

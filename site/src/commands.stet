@@ -2,7 +2,6 @@
 import widgets/shortcuts { Command }
 import ./editor
 import ./harmony/preferences { Style }
-import ./music/melody { steps_per_half_bar }
 import ./player
 import ./scrolling
 import ./studio
@@ -47,6 +46,6 @@ fn run(chosen: Action) {
 
 pub fn step_to_chord(offset: Int) {
   studio.select_neighbor(offset)
-  scrolling.show_step(studio.selected * steps_per_half_bar)
+  scrolling.show_half_bar(studio.selected)
   player.try_chord(studio.selected_chord)
 }

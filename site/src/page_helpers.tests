@@ -44,13 +44,13 @@ pub fn click_roll(tab: BrowserTab, step: F64, pitch: Int) {
   tab.pointer_up()
 }
 
-// Measures what's drawn in a roll of four bars, as the start, length and pitch of each match.
-pub fn measure(tab: BrowserTab, selector: Str) -> List<(Int, Int, Int)> {
+// Measures what's drawn in a roll of this many steps, as the start, length and pitch of each match.
+pub fn measure(tab: BrowserTab, selector: Str, steps: Int = 32) -> List<(Int, Int, Int)> {
   roll = tab.bounding_box(css(".roll"))
   tab.bounding_boxes(css(selector)).map(
     box => (
-      nearest((box.x - roll.x) / roll.width * 32.0),
-      nearest(box.width / roll.width * 32.0),
+      nearest((box.x - roll.x) / roll.width * F64(steps)),
+      nearest(box.width / roll.width * F64(steps)),
       81 - nearest((box.y - roll.y) / roll.height * 27.0),
     )
   )

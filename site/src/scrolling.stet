@@ -19,6 +19,12 @@ pub fn show_step(step: Int) {
   Window.scroll("score", left.to_int_clamped(0, 100_000), 0)
 }
 
+// One that spans the loop's end may be in view at either end.
+pub fn show_half_bar(half_bar: Size) {
+  spans = studio.grid.spans(half_bar)
+  if not spans.any(span => is_in_view(span.start)) { show_step(spans[0].start) }
+}
+
 // Turns the page as the playhead leaves it. Someone who has scrolled elsewhere is left in peace.
 pub fn follow_playhead(from: Int?, to: Int) {
   if from is some(last) and not is_in_view(last) { return }

@@ -6,7 +6,7 @@ import ./harmony/preferences { Style }
 import ./harmony/stated
 import ./music/chord { Chord }
 import ./music/key { Key, estimate_key }
-import ./music/melody { Length, Melody, max_bars, steps_per_bar }
+import ./music/melody { Length, Melody, max_bars }
 import ./music/meter { Bars, Grid, Meter }
 import ./music/samples { Sample }
 import ./sound/arrangement { Pattern }
@@ -16,10 +16,6 @@ pub const slowest_tempo = 50
 pub const fastest_tempo = 180
 
 pub type HalfBarIndex = Int where 0 <= it < max_half_bars
-
-pub fn half_bar_name(index: Size) -> Text {
-  "Bar {index / 2 + 1}, {if index % 2 == 0 { "first" } else { "second" }} half"
-}
 
 // In quarter notes a minute.
 pub type Tempo = Int where slowest_tempo <= it <= fastest_tempo
@@ -39,7 +35,7 @@ pub data Song {
 pub fn Song.of_sample(sample: Sample) -> Song {
   melody = sample.melody()
   steps = melody.notes.last()?.end() else panic("a sample has no notes")
-  Song { melody, bars: steps.ceil_div(steps_per_bar), tempo: sample.tempo }
+  Song { melody, bars: steps.ceil_div(Meter.four_four.steps), tempo: sample.tempo }
 }
 
 pub fn Song.title(self) -> Text {

@@ -1,9 +1,9 @@
-// A tune in 4/4, on a grid whose steps are eighth notes.
+// A tune, on a grid whose steps are eighth notes.
 
-pub const steps_per_half_bar = 4
-pub const steps_per_bar = 8
 pub const max_bars = 32
-pub const max_steps = max_bars * steps_per_bar
+
+// The longest bars are those of 4/4.
+pub const max_steps = max_bars * 8
 
 // The piano roll runs from the G below middle C to the A two octaves and a tone above it.
 pub const lowest_pitch = 55
@@ -79,11 +79,6 @@ pub fn Melody.within(self, from: Int, to: Int) -> Melody {
   }
 
   Melody { notes }
-}
-
-// The notes that sound in a half bar, cut to fit it.
-pub fn Melody.half_bar(self, index: Size) -> List<Note> {
-  @within(index * steps_per_half_bar, (index + 1) * steps_per_half_bar).notes
 }
 
 // Adds a note, which takes the place of whatever sounded at the same time.

@@ -1,4 +1,5 @@
 import ../helpers { tune }
+import ./meter { Grid }
 import ./notation
 
 test "a new note cuts into the ones that it overlaps" {
@@ -21,10 +22,10 @@ test "removing a note leaves its repeats, and a note that isn't there removes no
 }
 
 test "a note that's held across two half bars is in both" {
-  melody = tune("r-3 E4-3")
-  expect melody.half_bar(0) == [Note { start: 3, length: 1, pitch: 64 }]
-  expect melody.half_bar(1) == [Note { start: 4, length: 2, pitch: 64 }]
-  expect melody.half_bar(2).is_empty()
+  (melody, grid) = (tune("r-3 E4-3"), Grid { bars: 2 })
+  expect grid.notes_in(melody, 0) == [Note { start: 3, length: 1, pitch: 64 }]
+  expect grid.notes_in(melody, 1) == [Note { start: 4, length: 2, pitch: 64 }]
+  expect grid.notes_in(melody, 2).is_empty()
 }
 
 test "each step sounds the last note that was put over it" (notes: List<Note>) {

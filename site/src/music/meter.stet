@@ -23,6 +23,23 @@ pub fn Grid.half_bar_count(self) -> Size { 2 * @bars }
 // How many steps it is since the last bar line.
 pub fn Grid.place_in_bar(self, step: Int) -> Size { (step - @pickup).floor_mod(@meter.steps) }
 
+// Such as "Bar 2, first half".
+pub fn Grid.half_bar_name(self, half_bar: Size) -> Text {
+  parts = if @meter is :three_four {
+    ["beats 1 and 2", "beat 3"]
+  } else {
+    ["first half", "second half"]
+  }
+
+  "Bar {half_bar / 2 + 1}, {parts[half_bar % 2]}"
+}
+
+// Such as "bar 2, eighth 3".
+pub fn Grid.step_name(self, step: Int) -> Text {
+  bar: Text = if step < @pickup { "pickup" } else { "bar {@half_bar_at(step) / 2 + 1}" }
+  "{bar}, eighth {@place_in_bar(step) + 1}"
+}
+
 // The half bar that a step of the loop is in.
 pub fn Grid.half_bar_at(self, step: Int) -> Int {
   bar = if step < @pickup { @bars - 1 } else { (step - @pickup) / @meter.steps }
@@ -64,6 +81,31 @@ pub fn Grid.wrap(self, span: Span) -> List<Span> {
 
 // Where a half bar lies in the loop. That's two places if it spans the loop's end.
 pub fn Grid.spans(self, half_bar: Size) -> List<Span> { @wrap(@unwrapped(half_bar)) }
+
+// As much of a half bar as lies in one place.
+pub data Column { half_bar: Size, span: Span }
+
+// The loop as the page shows it, from left to right.
+pub fn Grid.columns(self) -> List<Column> {
+  // Each step of the loop is shown under its own chord, and under no other.
+  claim every step in 0..@steps() {
+    any column in result { column.span.covers(step) }
+  }
+
+  claim every column in result {
+    every step in column.span.start..column.span.end {
+      0 <= step < @steps() and @half_bar_at(step) == column.half_bar
+    }
+  }
+
+  var columns = List<Column>()
+  for half_bar in 0..@half_bar_count() {
+    for span in @spans(half_bar) { columns.push(Column { half_bar, span }) }
+  }
+
+  columns.sort_by(column => column.span.start)
+  columns
+}
 
 // The notes that sound in a half bar, cut to fit it, in the order that they're heard under its
 // chord.

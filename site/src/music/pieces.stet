@@ -2,14 +2,15 @@
 // them, so notes are cut at each half bar.
 import ./chord { Chord, pitch_class }
 import ./key { Key }
-import ./melody { Melody, Note, steps_per_half_bar }
+import ./melody { Melody, Note }
+import ./meter { Span }
 import ./spelling { NoteName, note_over_chord, tone_names }
 
 // `part` is as much of the note `whole` as lies in one half bar.
 pub data Piece { whole: Note, part: Note, name: NoteName, belongs: Bool }
 
-pub fn pieces_over(melody: Melody, half_bar: Size, key: Key, chord: Chord) -> List<Piece> {
-  claim result.map(piece => piece.part) == melody.half_bar(half_bar)
+pub fn pieces_over(melody: Melody, span: Span, key: Key, chord: Chord) -> List<Piece> {
+  claim result.map(piece => piece.part) == melody.within(span.start, span.end).notes
   claim every piece in result {
     piece.belongs == tone_names(key, chord).has(piece.name)
       and piece.belongs == chord.holds(piece.part.pitch)
@@ -18,8 +19,7 @@ pub fn pieces_over(melody: Melody, half_bar: Size, key: Key, chord: Chord) -> Li
 
   var pieces = List<Piece>()
   for whole in melody.notes {
-    part =
-      whole.within(half_bar * steps_per_half_bar, (half_bar + 1) * steps_per_half_bar) else continue
+    part = whole.within(span.start, span.end) else continue
     shown = note_over_chord(key, chord, part.pitch)
     pieces.push(Piece { whole, part, name: shown.name, belongs: shown.belongs })
   }

@@ -6,7 +6,6 @@ import ../harmony/cost { Item, points }
 import ../harmony/preferences { Charge }
 import ../music/chord { Chord }
 import ../music/spelling { chord_name, numeral, root_text, tone_names }
-import ../song { half_bar_name }
 import ../studio
 import ./alternatives { Alternatives }
 import ./parts { ChordSymbol, IconButton, MelodyChips }
@@ -22,7 +21,7 @@ pub view Inspector() {
 
 view Position() {
   <div class="position">
-    <h2>{half_bar_name(studio.selected)}</h2>
+    <h2>{studio.grid.half_bar_name(studio.selected)}</h2>
     <IconButton label="Previous chord" icon={icons.chevron_left} on.click={step_to_chord(-1)}/>
     <IconButton label="Next chord" icon={icons.chevron_right} on.click={step_to_chord(1)}/>
   </div>
@@ -46,8 +45,16 @@ view Heading(chord: Chord) {
 
 view Costs(setting: Setting, chord: Chord) {
   live bill = setting.bill(chord)
-  live round_from = if studio.selected == 0 { ", at the end" } else { "" }
-  live round_to = if studio.selected == studio.chords.size - 1 { ", back at the start" } else { "" }
+
+  // With a pickup, the loop's last step may be in either half of the last bar.
+  live last = studio.grid.half_bar_at(studio.grid.steps() - 1)
+  live round_from = if studio.selected == (@last + 1) % studio.chords.size {
+    ", at the end"
+  } else {
+    ""
+  }
+
+  live round_to = if studio.selected == @last { ", back at the start" } else { "" }
 
   <dl class="bill">
     <Line title="Holding the melody" items={@bill.melody}>

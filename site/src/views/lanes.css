@@ -43,10 +43,14 @@
   position: relative;
   display: grid;
   place-content: center;
+  grid-column: span var(--length);
   gap: 0;
   width: auto;
   height: 42px;
+  min-width: 0;
+  margin: 0 0.5px;
   padding: 0;
+  border-radius: 0;
   background: color-mix(in srgb, var(--tint) var(--wash), var(--panel));
   color: color-mix(in srgb, var(--tint) 50%, #bbb);
   container-type: inline-size;
@@ -56,13 +60,18 @@
   transition: background-color 0.15s, color 0.15s;
 }
 /* The two halves of a bar share one rounded shape. */
-.chord:nth-child(odd) { margin: 0 0.5px 0 2px; border-radius: 8px 0 0 8px }
-.chord:nth-child(even) { margin: 0 2px 0 0.5px; border-radius: 0 8px 8px 0 }
+.chord.opens-bar { margin-left: 2px; border-start-start-radius: 8px; border-end-start-radius: 8px }
+.chord.closes-bar { margin-right: 2px; border-start-end-radius: 8px; border-end-end-radius: 8px }
 .chosen .chord { --wash: 22%; color: #fff }
 .lane .chord:hover { --wash: 36% }
 
-.chord :global(.symbol) { font-size: min(18px, 29cqw) }
-.numeral { font-size: 10px; line-height: 13px; opacity: 0.8; white-space: nowrap }
+/* On a narrow chord, only a long name has to shrink. */
+.chord :global(.symbol) { font-size: clamp(min(14px, 135cqw / var(--letters)), 29cqw, 18px) }
+.numeral { font-size: min(10px, 32cqw); line-height: 13px; opacity: 0.8; white-space: nowrap }
+
+/* Under a single eighth, the name stands on end. */
+.sliver :global(.symbol) { font-size: 11px; line-height: 1; writing-mode: vertical-rl; rotate: 180deg }
+.sliver .numeral { display: none }
 
 .flash { position: absolute; inset: 0; border-radius: inherit; background: var(--tint); opacity: 0 }
 @media (prefers-reduced-motion: no-preference) {

@@ -2,9 +2,9 @@
 import icons { Icon }
 import ../harmony/preferences { Style }
 import ../music/chord { Chord }
+import ../music/meter { Span }
 import ../music/spelling { chord_name, numeral }
 import ../player
-import ../song { half_bar_name }
 import ../studio
 import ./parts { ChordSymbol }
 
@@ -30,16 +30,20 @@ view Lane(style: Style) {
       <span class="cost">"cost {@version.cost}"</span>
     </div>
     <div class="chords">
-      for index, chord in @version.chords key index {
-        <ChordButton style={style} index={index} chord={chord}/>
+      for column in studio.columns key column.span.start {
+        index = column.half_bar
+        <ChordButton style={style} index={index} span={column.span} chord={@version.chords[index]}/>
       }
     </div>
   </div>
 }
 
-view ChordButton(style: Style, index: Size, chord: Chord) {
+// A chord that spans the loop's end has a button at each end.
+view ChordButton(style: Style, index: Size, span: Span, chord: Chord) {
   live is_pinned = studio.song.pins[index] is not none
-  live label = "{half_bar_name(index)}: {chord_name(studio.key, chord)}"
+  live name = chord_name(studio.key, chord)
+  live place = if span.start < studio.grid.pickup { ", in the pickup" } else { "" }
+  live label = "{studio.grid.half_bar_name(index)}{@place}: {@name}"
 
   fn select() {
     studio.choose_style(style)
@@ -49,8 +53,13 @@ view ChordButton(style: Style, index: Size, chord: Chord) {
 
   <button
     class="plain chord"
+    class.opens-bar={studio.grid.place_in_bar(span.start) == 0}
+    class.closes-bar={studio.grid.place_in_bar(span.end) == 0}
+    class.sliver={span.length() == 1}
     class.sounding={player.sounding_half_bar == index}
     class.pinned={@is_pinned}
+    style.--length={span.length()}
+    style.--letters={@name.char_count()}
     aria-label={if @is_pinned { "{@label}, pinned" } else { @label }}
     aria-current={studio.style == style and studio.selected == index}
     on.click={select()}

@@ -1,11 +1,15 @@
+.ruler, .roll { --step: calc(100% / var(--steps)); position: relative }
+
 .ruler {
-  display: flex;
-  padding-left: var(--gutter);
+  height: 20px;
+  margin-left: var(--gutter);
+  overflow: hidden;
   color: var(--muted-foreground);
   font-size: 11px;
   line-height: 20px;
 }
-.ruler span { flex: 1; padding-left: 4px }
+/* The last bar may be too short for its number, which then moves left. */
+.ruler span { position: absolute; left: min(var(--start) * var(--step), 100% - 2ch - 4px); padding-left: 4px }
 
 .frame {
   --rows: 27;
@@ -31,19 +35,18 @@
 .keyboard .black { background: linear-gradient(90deg, #26232f 72%, #d5d1dc 0); color: #d5d1dc }
 .keyboard .tonic { box-shadow: inset -5px 0 var(--tint); font-weight: 800 }
 
-.roll { --step: calc(100% / var(--steps)); position: relative; background: var(--well) }
+.roll { background: var(--well) }
 
-/* These are the lines at each bar, half bar and step. */
+/* There's a faint line at each step, and stronger ones at each pulse and bar. */
 .roll::after {
   content: "";
   position: absolute;
   inset: 0;
-  background:
-    linear-gradient(90deg, #ffffff24 1px, transparent 0) 0 0 / calc(8 * var(--step)),
-    linear-gradient(90deg, #ffffff0e 1px, transparent 0) 0 0 / calc(4 * var(--step)),
-    linear-gradient(90deg, #ffffff08 1px, transparent 0) 0 0 / var(--step);
+  background: linear-gradient(90deg, #ffffff08 1px, transparent 0) 0 0 / var(--step);
   pointer-events: none;
 }
+.pulse { width: 1px; background: #ffffff0e }
+.bar-line { background: #ffffff30 }
 
 .in-key, .band, .note, .preview {
   position: absolute;
@@ -56,7 +59,6 @@
 .in-key { left: 0; width: 100%; background: #ffffff09; box-shadow: inset 0 -1px var(--well) }
 
 .band {
-  --length: 4;
   background: color-mix(in srgb, var(--tint) 13%, transparent);
   box-shadow: inset 0 -1px var(--well);
 }
@@ -99,8 +101,8 @@
   pointer-events: none;
 }
 
-.selection, .playhead { position: absolute; inset-block: 0; left: calc(var(--start) * var(--step)); pointer-events: none }
-.selection { width: calc(4 * var(--step)); background: #ffffff0d; box-shadow: inset 0 -2px var(--tint) }
+.pulse, .selection, .playhead { position: absolute; inset-block: 0; left: calc(var(--start) * var(--step)); pointer-events: none }
+.selection { width: calc(var(--length) * var(--step)); background: #ffffff0d; box-shadow: inset 0 -2px var(--tint) }
 
 /* The playhead is drawn anew at each step, and glides across it. */
 .playhead { z-index: 3; width: 0; border-right: 2px solid #fff }

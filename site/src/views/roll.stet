@@ -1,7 +1,8 @@
 // The piano roll: the melody, drawn over the notes of the chosen version's chords.
 import ../editor
 import ../music/chord { Chord, pitch_class }
-import ../music/melody { Melody, highest_pitch, lowest_pitch, steps_per_bar, steps_per_half_bar }
+import ../music/melody { Melody, highest_pitch, lowest_pitch }
+import ../music/meter { Span }
 import ../music/pieces { pieces_over }
 import ../music/spelling { name_in_key }
 import ../player
@@ -13,9 +14,7 @@ fn row_of(pitch: Int) -> Int { highest_pitch - pitch + 1 }
 fn is_black_key(pitch: Int) -> Bool { pitch_class(pitch) is 1 | 3 | 6 | 8 | 10 }
 
 pub view Roll() {
-  <div class="ruler" aria-hidden="true">
-    for bar in 1..=studio.song.bars { <span>"{bar}"</span> }
-  </div>
+  <Ruler/>
   <div class="frame">
     <Keyboard/>
     <div
@@ -35,9 +34,14 @@ pub view Roll() {
       for pitch in lowest_pitch..=highest_pitch {
         if studio.key.has_pitch(pitch) { <div class="in-key" style.--row={row_of(pitch)}></div> }
       }
-      for index, chord in studio.chords key index {
-        <Column index={index} chord={chord} melody={editor.shown_melody}/>
+      for column in studio.columns key column.span.start {
+        <Column
+          span={column.span}
+          chord={studio.chords[column.half_bar]}
+          melody={editor.shown_melody}
+        />
       }
+      <Lines/>
       <Markers/>
       <Cursor/>
       if editor.shown_melody.notes.is_empty() {
@@ -45,6 +49,23 @@ pub view Roll() {
       }
     </div>
   </div>
+}
+
+view Ruler() {
+  <div class="ruler" aria-hidden="true">
+    for bar in 0..studio.grid.bars {
+      <span style.--start={studio.grid.unwrapped(2 * bar).start}>"{bar + 1}"</span>
+    }
+  </div>
+}
+
+view Lines() {
+  for step in 0..studio.grid.steps() {
+    place = studio.grid.place_in_bar(step)
+    if place % studio.meter.pulse == 0 {
+      <div class="pulse" class.bar-line={place == 0} style.--start={step}></div>
+    }
+  }
 }
 
 view Keyboard() {
@@ -63,17 +84,18 @@ view Keyboard() {
 }
 
 // One half bar: a band for each of its chord's notes, and the melody on top.
-view Column(index: Size, chord: Chord, melody: Melody) {
+view Column(span: Span, chord: Chord, melody: Melody) {
   for pitch in lowest_pitch..=highest_pitch {
     if chord.holds(pitch) {
       <div
         class="band"
         style.--row={row_of(pitch)}
-        style.--start={index * steps_per_half_bar}
+        style.--start={span.start}
+        style.--length={span.length()}
       ></div>
     }
   }
-  for piece in pieces_over(melody, index, studio.key, chord) key piece.part.start {
+  for piece in pieces_over(melody, span, studio.key, chord) key piece.part.start {
     <div
       class="note"
       class.belongs={piece.belongs}
@@ -92,7 +114,9 @@ view Column(index: Size, chord: Chord, melody: Melody) {
 }
 
 view Markers() {
-  <div class="selection" style.--start={studio.selected * steps_per_half_bar}></div>
+  for span in studio.grid.spans(studio.selected) key span.start {
+    <div class="selection" style.--start={span.start} style.--length={span.length()}></div>
+  }
   if player.playhead is some(step) and step < studio.song.steps() {
     <div
       class="playhead"
@@ -117,8 +141,7 @@ view Cursor() {
   }
   <span id="cursor" class="sr-only" aria-live="polite">
     if editor.cursor is some(spot) {
-      "{name_in_key(studio.key, spot.pitch).text()}, bar {spot.step / steps_per_bar + 1}, "
-      "eighth {spot.step % steps_per_bar + 1}"
+      "{name_in_key(studio.key, spot.pitch).text()}, {studio.grid.step_name(spot.step)}"
       if editor.grip != :nothing { ", on a note" }
     }
   </span>
