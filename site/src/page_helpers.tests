@@ -21,6 +21,13 @@ pub fn chart(tab: BrowserTab, style: Str) -> Text { read_all(tab, ".lane.tint-{s
 // What the plain, wistful and adventurous versions are shown to cost.
 pub fn costs(tab: BrowserTab) -> Text { read_all(tab, ".lane .cost").replace("cost ", "") }
 
+// The open tune's link, without its site.
+pub fn link_of(tab: BrowserTab) -> Text {
+  tab.click("Copy a link")
+  link = tab.copied() else panic("nothing was copied")
+  link[link.find_last('/') else panic("not a link: {link}")..]
+}
+
 pub fn open_empty() -> BrowserTab {
   tab = open_tab("/")
   tab.click("Write your own")

@@ -134,6 +134,46 @@ test "the loop carries on when it's shortened to end before the playhead" {
   expect pitches(:lead) == [60, 67, 60]
 }
 
+test "play starts with the pickup, under the last chord, which the loop's end has cut" {
+  set_time_limit(120s)
+  tab = open_tab("/?tune=1.150.held..0-0_1-7.D4-1_C4-5.3-4.1")
+  tab.click("Play")
+  wait(150ms)
+  expect read_all(tab, ".chosen .sounding .symbol") == "G G"
+  wait(950ms)
+
+  // An eighth note lasts 200 ms.
+  began = heard(:lead)[0].start
+  expect pitches(:lead) == [62, 60, 62]
+  expect heard(:bass)[..4].map(tone => (ms(tone.start - began), ms(tone.seconds), tone.pitch))
+    == [(0, 200, 43), (200, 800, 48), (1000, 200, 43), (1200, 200, 43)]
+}
+
+test "a new meter and pickup are heard without the loop starting over" {
+  set_time_limit(120s)
+  tab = open_tab("/?tune=2.150.held...C4-4_E4-4_G4-4")
+  tab.click("Play")
+  wait(200ms)
+  tab.type("Meter", "6/8")
+  tab.type("Pickup", "1 eighth")
+  wait(2100ms)
+  began = heard(:lead)[0].start
+  expect heard(:lead).map(tone => (ms(tone.start - began), tone.pitch))
+    == [(0, 60), (800, 64), (1600, 67), (2400, 60)]
+  expect heard(:bass).map(tone => ms(tone.start - began)) == [0, 800, 1400, 2000, 2400]
+}
+
+test "the loop carries on when a new meter ends it before the playhead" {
+  set_time_limit(120s)
+  tab = open_tab("/?tune=2.150.held...C4-4")
+  tab.click("Play")
+  wait(2700ms)
+  tab.type("Meter", "3/4")
+  expect tab.count(css(".sounding")) == 0
+  wait(600ms)
+  expect pitches(:lead) == [60, 60] and read_all(tab, ".note.sounding") == "C"
+}
+
 // The pitches that can be heard just now.
 fn sounding(voice: Voice) -> List<Int> {
   now = Speaker.time

@@ -63,6 +63,45 @@ pub fn Song.key(self) -> Key { @chosen_key else estimate_key(@heard()) }
 
 pub fn Song.half_bars(self) -> List<HalfBar> { half_bars(@heard(), @key(), @grid()) }
 
+// Adds bars if the melody that the loop played needs them. Returns false if it needs too many.
+pub fn Song.set_meter(edit self, meter: Meter) -> Bool {
+  spec played = (old self).heard().notes
+  spec longest = stated.loop_length(Grid { bars: max_bars, meter })
+  claim result == every note in played { note.end() <= longest }
+  claim if not result { identical(self, old self) }
+
+  // No note or pin is altered, and none that was in the loop is hidden.
+  claim identical(self, Song { ..old self, bars: @bars, meter: @meter, pickup: @pickup })
+  claim @bars >= old @bars
+  claim every note in played { note.end() <= stated.loop_length(@grid()) }
+
+  // A bar is added only if the melody reaches it.
+  claim @bars == old @bars or any note in played {
+    note.end() > stated.loop_length(Grid { bars: 1, meter }) * (@bars - 1)
+  }
+
+  claim if result {
+    @meter == meter
+      and @pickup
+        == if old @pickup < stated.loop_length(Grid { bars: 1, meter }) { old @pickup } else { 0 }
+  }
+
+  end = @heard().notes.last()?.end() else 0
+  bars = Bars.of(max(@bars, end.ceil_div(meter.steps))) else return false
+  self = Song { ..self, bars, meter, pickup: if @pickup < meter.steps { @pickup } else { 0 } }
+  true
+}
+
+pub fn Song.set_pickup(edit self, pickup: Size) {
+  require pickup < @meter.steps
+
+  // The notes, the pins and the loop's length stay.
+  claim identical(self, Song { ..old self, pickup })
+  claim @heard().notes == (old self).heard().notes and @steps() == (old self).steps()
+
+  @pickup = pickup
+}
+
 pub fn Song.pin_count(self) -> Size { @pins[..@half_bar_count()].count(pin => pin is not none) }
 
 // Pins the chord, or unpins it if it's the one that's pinned there already.

@@ -51,3 +51,24 @@ test "a chord that spans the loop's end pays once, for the notes at both ends" {
   song = Song { melody: tune("G4-2 A4-2 B4-2 D5-1 C5-1"), bars: 1, chosen_key: c_major, pickup: 7 }
   expect costs(song) == [26, 20, 32]
 }
+
+// The bars and the pickup that a song has in a new meter, or none if it's refused.
+fn refitted(take song: Song, meter: Meter) -> (Int, Int)? {
+  if song.set_meter(meter) { (Int(song.bars), Int(song.pickup)) } else { none }
+}
+
+test "a new meter adds bars only for the melody that the loop played" {
+  expect refitted(Song {}, :three_four) == (4, 0)
+  expect refitted(Song { melody: tune("C4-24") }, :three_four) == (4, 0)
+  expect refitted(Song { melody: tune("C4-25"), pickup: 5 }, :six_eight) == (5, 5)
+  expect refitted(Song { melody: tune("C4-25"), pickup: 6 }, :six_eight) == (5, 0)
+  expect refitted(Song { melody: tune("C4-2 r-40 D4-2") }, :three_four) == (4, 0)
+  expect refitted(Song { melody: tune("C4-256") }, :three_four) == (6, 0)
+  expect refitted(Song { melody: tune("C4-256"), bars: 24 }, :three_four) == (32, 0)
+  expect refitted(Song { melody: tune("C4-256"), bars: 25 }, :three_four) is none
+}
+
+test "a longer loop brings back hidden notes" {
+  var song = Song { melody: tune("C4-6 D4-1 E4-3"), bars: 1, meter: :three_four }
+  expect song.set_meter(:four_four) and song.heard() == tune("C4-6 D4-1 E4-1")
+}

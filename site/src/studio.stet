@@ -9,6 +9,8 @@ import ./harmony/cost { Taste }
 import ./harmony/harmonizer { Harmonizer }
 import ./harmony/preferences { Style }
 import ./music/chord { Chord }
+import ./music/melody { max_bars }
+import ./music/meter { Meter }
 import ./saved_shelf { SavedShelf, pack, read_shelf }
 import ./shelf { Name, Shelf, TuneId }
 import ./song { HalfBarIndex, Song, Tempo }
@@ -75,6 +77,15 @@ fn step_to(next: Draft) {
 }
 
 pub fn toggle_pin(chord: Chord) { change(it => it.toggle_pin(@selected, chord)) }
+
+pub fn choose_meter(chosen: Meter) {
+  change(it => {
+    if not it.set_meter(chosen) {
+      notice = "This tune wouldn't fit in {max_bars} bars of {chosen.label}, so it stays in {it.meter.label}."
+      toasts.show(notice, kind: :warning)
+    }
+  })
+}
 
 // Begins another tune. Opening a sample or an empty song over itself leaves nothing to undo.
 pub fn begin(opened: Song) {

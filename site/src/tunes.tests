@@ -1,6 +1,6 @@
 // The person's own tunes, as the page shows them.
 import test_tabs { BrowserTab, css, open_blank_tab, open_tab, role }
-import ./page_helpers { click_roll, read_all, tune_a, tune_b }
+import ./page_helpers { click_roll, link_of, read_all, tune_a, tune_b }
 
 with test_tabs
 
@@ -23,13 +23,6 @@ fn note_count(tab: BrowserTab) -> Int { tab.count(css(".note")) }
 
 // Adds a quarter note after the last one in tune A or B.
 fn add_note(tab: BrowserTab) { click_roll(tab, F64(2 * note_count(tab)) + 2.5, 60) }
-
-// The open tune's link, without its site.
-fn link_of(tab: BrowserTab) -> Text {
-  tab.click("Copy a link")
-  link = tab.copied() else panic("nothing was copied")
-  link[link.find_last('/') else panic("not a link: {link}")..]
-}
 
 fn rename(tab: BrowserTab, name: Str) {
   tab.click("Name this tune")

@@ -3,6 +3,7 @@ import icons
 import ../editor { NoteValue }
 import ../music/key { all_keys, estimate_key }
 import ../music/melody { max_bars }
+import ../music/meter { Meter }
 import ../music/spelling { key_name }
 import ../studio
 import ./parts { IconButton }
@@ -13,6 +14,8 @@ pub view Tools() {
     // If another tab opens a different tune, a name that's half typed mustn't go to that one.
     <TuneName key={studio.tune_id}/>
     <KeyPicker/>
+    <MeterPicker/>
+    <PickupPicker/>
     <BarStepper/>
     <NoteValuePicker/>
     <Corrections/>
@@ -70,6 +73,27 @@ view KeyPicker() {
     <select value={studio.song.chosen_key.map(key_name) else "estimate"} on.change={choose(value)}>
       <option value="estimate">"{key_name(estimate_key(studio.melody))} (estimated)"</option>
       for name in all_keys.map(key_name) { <option value={name}>{name}</option> }
+    </select>
+  </label>
+}
+
+view MeterPicker() {
+  <label class="control">
+    "Meter"
+    <select value={studio.meter} on.change={studio.choose_meter(value)}>
+      for meter in Meter.all { <option value={meter.name}>{meter.label}</option> }
+    </select>
+  </label>
+}
+
+view PickupPicker() {
+  <label class="control">
+    "Pickup"
+    <select value={studio.song.pickup} on.change={studio.change(song => song.set_pickup(value))}>
+      <option value="0">"None"</option>
+      for eighths in 1..studio.meter.steps {
+        <option value="{eighths}">{eighths.with_noun("eighth", "eighths")}</option>
+      }
     </select>
   </label>
 }
