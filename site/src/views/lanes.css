@@ -65,13 +65,19 @@
 .chosen .chord { --wash: 22%; color: #fff }
 .lane .chord:hover { --wash: 36% }
 
-/* On a narrow chord, only a long name has to shrink. */
-.chord :global(.symbol) { font-size: clamp(min(14px, 135cqw / var(--letters)), 29cqw, 18px) }
-.numeral { font-size: min(10px, 32cqw); line-height: 13px; opacity: 0.8; white-space: nowrap }
+.chord :global(.symbol) { font-size: clamp(min(14px, 45cqw), 29cqw, 18px) }
+.numeral { font-size: 10px; line-height: 13px; opacity: 0.8; white-space: nowrap }
 
-/* Under a single eighth, the name stands on end. */
-.sliver :global(.symbol) { font-size: 11px; line-height: 1; writing-mode: vertical-rl; rotate: 180deg }
-.sliver .numeral { display: none }
+/* A narrow chord gives both its lines to a long name, and under one eighth a name stands on end. */
+@container (20px <= width < 44px) {
+  .wordy :global(.symbol) { width: 100cqw; line-height: 15px; white-space: normal }
+  .wordy :global(.suffix) { display: inline-block; width: 100%; font-size: 10px; line-height: 13px }
+  .wordy .numeral { display: none }
+}
+@container (width < 20px) {
+  .chord :global(.symbol) { font-size: 10px; line-height: 1; writing-mode: sideways-lr }
+  .numeral { display: none }
+}
 
 .flash { position: absolute; inset: 0; border-radius: inherit; background: var(--tint); opacity: 0 }
 @media (prefers-reduced-motion: no-preference) {

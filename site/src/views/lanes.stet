@@ -42,6 +42,7 @@ view Lane(style: Style) {
 view ChordButton(style: Style, index: Size, span: Span, chord: Chord) {
   live is_pinned = studio.song.pins[index] is not none
   live name = chord_name(studio.key, chord)
+  live degree = numeral(studio.key, chord)
   live place = if span.start < studio.grid.pickup { ", in the pickup" } else { "" }
   live label = "{studio.grid.half_bar_name(index)}{@place}: {@name}"
 
@@ -55,11 +56,10 @@ view ChordButton(style: Style, index: Size, span: Span, chord: Chord) {
     class="plain chord"
     class.opens-bar={studio.grid.place_in_bar(span.start) == 0}
     class.closes-bar={studio.grid.place_in_bar(span.end) == 0}
-    class.sliver={span.length() == 1}
+    class.wordy={@name.char_count() > 3 or @degree.char_count() > 4}
     class.sounding={player.sounding_half_bar == index}
     class.pinned={@is_pinned}
     style.--length={span.length()}
-    style.--letters={@name.char_count()}
     aria-label={if @is_pinned { "{@label}, pinned" } else { @label }}
     aria-current={studio.style == style and studio.selected == index}
     on.click={select()}
@@ -68,7 +68,7 @@ view ChordButton(style: Style, index: Size, span: Span, chord: Chord) {
     // The key makes a new element for a new chord, which flashes to show what has been rearranged.
     <span class="flash" key={chord.id()}></span>
     <ChordSymbol chord={chord}/>
-    <span class="numeral">{numeral(studio.key, chord)}</span>
+    <span class="numeral">{@degree}</span>
     if @is_pinned { <Icon class="pin" name={icons.pin}/> }
   </button>
 }

@@ -13,7 +13,7 @@
 
 .frame {
   --rows: 27;
-  --row-height: clamp(var(--smallest-cell), round(down, (100dvh - 422px) / 27, 1px), 22px);
+  --row-height: clamp(var(--smallest-cell), round(down, (100dvh - 462px) / 27, 1px), 22px);
   display: grid;
   grid-template-columns: var(--gutter) 1fr;
   height: calc(var(--rows) * var(--row-height));

@@ -92,3 +92,9 @@ test "the cursor says where it is in the bar" {
     expect read_all(tab, "#cursor") == "C, {place}"
   }
 }
+
+test "the longest names fit the narrowest chords" {
+  tab = open_tab("/?tune=8.100.flowing.0.14-44_15-102..{each("4-4.1", "4-4.2", "3-4.0")}")
+  expect tab.count(css(".pinned .symbol", showing: "F♯m7♭5")) >= 3
+  expect not tab.overflows_horizontally(css(".chord, .score"))
+}

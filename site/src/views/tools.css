@@ -1,4 +1,5 @@
 .toolbar { padding: 8px 12px; border-bottom: 1px solid var(--line) }
+.editing { display: flex; flex: auto; flex-wrap: wrap; align-items: center; gap: inherit }
 .corrections { display: flex; margin-left: auto }
 .control.stepper { gap: 0 }
 .stepper output { min-width: 3.6em; text-align: center }

@@ -14,11 +14,10 @@ pub view Tools() {
     // If another tab opens a different tune, a name that's half typed mustn't go to that one.
     <TuneName key={studio.tune_id}/>
     <KeyPicker/>
+    <BarStepper/>
     <MeterPicker/>
     <PickupPicker/>
-    <BarStepper/>
-    <NoteValuePicker/>
-    <Corrections/>
+    <div class="editing"><NoteValuePicker/><Corrections/></div>
   </div>
 }
 
