@@ -1,11 +1,17 @@
 import test_tabs { css, open_tab }
-import ./page_helpers { chart, costs, open_twinkle, read_all }
+import ./page_helpers { chart, costs, old_auld_lang_syne, open_twinkle, read_all }
 
 with test_tabs
 
 test "the page opens on a tune that's harmonized three ways" {
   tab = open_tab("/")
-  expect tab.is_visible("Auld Lang Syne")
+  expect tab.is_visible("Auld Lang Syne") and costs(tab) == "78 73 148"
+  expect chart(tab, "plain") == "F F F C C F F B♭ B♭ F F C C F B♭ F F"
+}
+
+test "an old link keeps its title, its chords and its costs" {
+  tab = open_tab(old_auld_lang_syne)
+  expect tab.is_visible("Auld Lang Syne") and costs(tab) == "78 70 146"
   expect chart(tab, "plain") == "F F C C F F B♭ B♭ F F C C F B♭ F F"
   expect chart(tab, "wistful").starts_with("Fmaj7 Dm Gm7 Am7")
   expect chart(tab, "adventurous").starts_with("Fmaj7 B♭maj7 E♭ A7")
@@ -26,12 +32,14 @@ test "a version shows its numerals and its cost" {
 }
 
 test "the samples cost the least that the stated prices allow" {
+  set_time_limit(120s)
   tab = open_tab("/")
-  expect costs(tab) == "78 70 146"
   for (title, lowest) in [
     ("Twinkle, Twinkle", "21 37 80"),
     ("Korobeiniki", "105 119 203"),
     ("Ode to Joy", "127 95 164"),
+    ("Amazing Grace", "58 89 195"),
+    ("Row Your Boat", "67 67 141"),
   ] {
     tab.click("Tunes")
     tab.click(title)
@@ -45,7 +53,7 @@ test "a tune that ends by holding its tonic ends at home" {
 }
 
 test "the roll marks the notes that are in the chosen version's chords" {
-  tab = open_tab("/")
+  tab = open_tab(old_auld_lang_syne)
   expect read_all(tab, ".note:not(.belongs)") == "E F A F A D C"
   tab.click("Adventurous")
   expect read_all(tab, ".note:not(.belongs)") == "F F C"

@@ -5,6 +5,11 @@ import ./sound/speaker { Speaker, Tone }
 pub const tune_a = "/?tune=4.100.flowing...C4-2_D4-2_E4-2_F4-2_G4-2_A4-2_G4-4"
 pub const tune_b = "/?tune=4.100.flowing...A4-2_B4-2_C5-2_B4-2_A4-2_E4-2_A4-4"
 
+// This is the first sample as earlier versions had it, with no pickup.
+pub const old_auld_lang_syne = "/?tune=8.96.flowing..."
+  + "F4-3_E4-1_F4-2_A4-2_G4-3_F4-1_G4-2_A4-2_F4-3_F4-1_A4-2_C5-2_D5-6_D5-2_"
+  + "C5-3_A4-1_A4-2_F4-2_G4-3_F4-1_G4-2_A4-1_G4-1_F4-3_D4-1_D4-2_C4-2_F4-8"
+
 // Its four bars are F F C C | D D C | B♭ B♭ A A | G G F.
 pub fn open_twinkle() -> BrowserTab {
   tab = open_tab("/")
@@ -65,7 +70,7 @@ pub fn measure(tab: BrowserTab, selector: Str, steps: Int = 32) -> List<(Int, In
 
 fn nearest(number: F64) -> Int { number.round().to_int() else panic("not a number") }
 
-// Chords are counted from 1.
+// Chords are counted from 1, at the left, so any under a pickup come first.
 pub fn select_chord(tab: BrowserTab, style: Str, number: Int) {
   tab.click(css(".lane.tint-{style} .chord:nth-child({number})"))
 }

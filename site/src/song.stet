@@ -8,7 +8,7 @@ import ./music/chord { Chord }
 import ./music/key { Key, estimate_key }
 import ./music/melody { Length, Melody, max_bars }
 import ./music/meter { Bars, Grid, Meter }
-import ./music/samples { Sample }
+import ./music/samples { Sample, sample_with }
 import ./sound/arrangement { Pattern }
 
 pub const max_half_bars = 2 * max_bars
@@ -35,12 +35,11 @@ pub data Song {
 pub fn Song.of_sample(sample: Sample) -> Song {
   melody = sample.melody()
   steps = melody.notes.last()?.end() else panic("a sample has no notes")
-  Song { melody, bars: steps.ceil_div(Meter.four_four.steps), tempo: sample.tempo }
+  bars = steps.ceil_div(sample.meter.steps)
+  Song { melody, bars, meter: sample.meter, pickup: sample.pickup, tempo: sample.tempo }
 }
 
-pub fn Song.title(self) -> Text {
-  Sample.all.first_where(sample => sample.melody() == @melody)?.title else "Your tune"
-}
+pub fn Song.title(self) -> Text { sample_with(@melody)?.title else "Your tune" }
 
 pub fn Song.grid(self) -> Grid { Grid { bars: @bars, meter: @meter, pickup: @pickup } }
 

@@ -13,7 +13,7 @@ fn costs(song: Song) -> List<Int> { Style.all.map(style => version(song, style).
 fn count_minor(chords: [Chord]) -> Int { chords.count(chord => chord.holds(chord.root + 3)) }
 
 test "each version of each sample lives up to its name" {
-  song = Song.of_sample(Sample.all[each(0..5)])
+  song = Song.of_sample(each(Sample.all))
   (plain, wistful, adventurous) =
     (chords(song, :plain), chords(song, :wistful), chords(song, :adventurous))
   expect plain[0] == song.key().home()
@@ -71,4 +71,12 @@ test "a new meter adds bars only for the melody that the loop played" {
 test "a longer loop brings back hidden notes" {
   var song = Song { melody: tune("C4-6 D4-1 E4-3"), bars: 1, meter: :three_four }
   expect song.set_meter(:four_four) and song.heard() == tune("C4-6 D4-1 E4-1")
+}
+
+test "Amazing Grace ends at home in each version" {
+  song = Song.of_sample(:amazing_grace)
+  expect (song.bars, song.meter, song.pickup) == (16, :three_four, 2)
+  expect costs(song) == [58, 89, 195]
+  ending = chords(song, each(Style.all))[28..]
+  expect [ending[0], ending[2]].all(it => it == chord_named("G") or it == chord_named("Gmaj7"))
 }

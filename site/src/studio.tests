@@ -110,5 +110,5 @@ test "unreadable storage gives the first sample" {
   tab = open_blank_tab()
   tab.store(:local, "songs", `{"current":"nonsense"}`)
   tab.visit("/")
-  expect read_all(tab, ".note").starts_with("F E F A")
+  expect read_all(tab, ".note").starts_with("C F E F A")
 }

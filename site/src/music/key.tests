@@ -7,7 +7,7 @@ expect key_name(estimate_key(Melody())) == "C major"
 
 test "the sample tunes are heard in their own keys" {
   expect Sample.all.map(sample => key_name(estimate_key(sample.melody())))
-    == ["F major", "G major", "F major", "A minor", "E♭ major"]
+    == ["F major", "G major", "F major", "A minor", "E♭ major", "G major", "C major"]
 }
 
 test "the same notes are major or minor by where they come to rest" {

@@ -1,11 +1,13 @@
 import test_tabs { css, open_tab }
-import ../page_helpers { chart, costs, open_empty, open_twinkle, read_all, select_chord }
+import ../page_helpers {
+  chart, costs, old_auld_lang_syne, open_empty, open_twinkle, read_all, select_chord,
+}
 
 with test_tabs
 
 test "the inspector spells a chord and itemizes its cost" {
   tab = open_tab("/")
-  select_chord(tab, "plain", 4)
+  select_chord(tab, "plain", 5)
   expect tab.is_visible("C major: C E G")
   expect read_all(tab, ".bill .belongs") == "G"
 
@@ -60,7 +62,7 @@ test "other chords are listed at their stated prices" {
 }
 
 test "the first and last chords are neighbors" {
-  tab = open_tab("/")
+  tab = open_tab(old_auld_lang_syne)
   tab.click("Wistful")
   expect tab.has_text(css(".bill"), "From B♭m, at the end")
   tab.click("Previous chord")

@@ -1,7 +1,8 @@
 // Choosing a meter and a pickup.
 import test_tabs { BrowserTab, css, open_blank_tab, open_tab }
 import ../helpers { happy_birthday }
-import ../page_helpers { chart, costs, link_of, measure, read_all }
+import ../page_helpers { chart, costs, link_of, measure, read_all, select_chord }
+import ../sound/midi_helpers { read_midi }
 
 with test_tabs
 
@@ -51,6 +52,50 @@ test "a pickup that's too long for a new meter becomes none, and one Undo brings
   expect not read_all(tab, "option").contains("6 eighths")
   tab.click("Undo")
   expect settings(tab) == "four_four, 7, 1 bar" and costs(tab) == "26 20 32"
+}
+
+test "a pin under Auld Lang Syne's pickup is bar 8's, and goes and comes with that bar" {
+  set_time_limit(240s)
+  tab = open_tab("/")
+  expect settings(tab) == "four_four, 2, 8 bars"
+  select_chord(tab, "plain", 1)
+  expect tab.is_visible("Bar 8, second half")
+  tab.click("Pin C")
+  expect link_of(tab).starts_with("/?tune=8.96.flowing..15-0.C4-2_") and costs(tab) == "106 97 178"
+  expect measure(tab, ".pinned", steps: 64).map(box => box.0) == [0, 62, 0, 62, 0, 62]
+  expect measure(tab, ".note.belongs", steps: 64)[0] == (0, 2, 60)
+  expect measure(tab, ".note:not(.belongs)", steps: 64).last() == (62, 2, 65)
+
+  tab.type("Accompaniment", "Held chords")
+  tab.click("Download as MIDI")
+  file = read_midi(tab.downloads()[0].body)
+  for start in [0, 62] {
+    expect (file.part("bass") + file.part("keys")).filter(note => note.0 == start)
+      == [48, 55, 60, 64].map(pitch => (start, 2, pitch))
+  }
+
+  tab.click("Remove a bar")
+  expect tab.name_of(css(".chosen .chord:first-child"))
+    .starts_with("Bar 7, second half, in the pickup")
+  expect tab.count(css(".pinned")) == 0 and costs(tab) == "75 60 121"
+  tab.click("Add a bar")
+  expect tab.count(css(".pinned")) == 6 and costs(tab) == "106 97 178"
+}
+
+test "a pin keeps its bar and its place in a new meter" {
+  set_time_limit(240s)
+  tab = open_tab("/")
+  tab.click("Tunes")
+  tab.click("Row Your Boat")
+  expect settings(tab) == "six_eight, 0, 8 bars"
+  tab.type("Meter", "3/4")
+  expect costs(tab) == "59 71 140"
+  select_chord(tab, "plain", 13)
+  tab.click("Pin G7")
+  tab.type("Meter", "4/4")
+  expect settings(tab) == "four_four, 0, 8 bars"
+  expect measure(tab, ".note", steps: 64).last() == (44, 4, 60)
+  expect tab.name_of(css(".chosen .pinned")) == "Bar 7, first half: G7, pinned"
 }
 
 const refusal = "This tune wouldn't fit in 32 bars of 3/4, so it stays in 4/4."
