@@ -21,6 +21,7 @@ claim before studio.delete(_) { dialog.confirm returned true }
 
 task start {
   studio.set_aside_unreadable()
+  studio.bring_back_readable()
   links.open_linked_song()
 }
 

@@ -124,6 +124,22 @@ pub fn Shelf.set_aside_unreadable(edit self) {
   }
 }
 
+// Gives a line back to a tune that an earlier version set aside, and that this one can read. It
+// needs a new id, since the tune that took its place may have its old one.
+pub fn Shelf.bring_back(edit self, tune: Tune, new_id: TuneId) {
+  claim identical(self, Shelf { ..old self, earlier: @earlier, set_aside: @set_aside })
+  claim if (old @set_aside).has(tune) and not tune.is_unreadable() {
+    @earlier == old @earlier + [Tune { ..tune, id: new_id }]
+      and @set_aside == (old @set_aside).filter(other => other != tune)
+  } else {
+    identical(self, old self)
+  }
+
+  if not @set_aside.has(tune) or tune.is_unreadable() { return }
+  @set_aside.retain(other => other != tune)
+  @earlier.push(Tune { ..tune, id: new_id })
+}
+
 // Names the current tune, which earns it a line. An empty name clears the one that it had.
 pub fn Shelf.rename(edit self, name: Name) {
   claim @current == Tune { ..old @current, name }

@@ -142,6 +142,14 @@ pub fn set_aside_unreadable() {
   if @shelf.has_unreadable() { change_shelf(it => it.set_aside_unreadable()) }
 }
 
+// A tab that still runs an earlier version sets aside any tune with a meter or a pickup.
+pub fn bring_back_readable() {
+  for tune in @shelf.set_aside.filter(it => not it.is_unreadable()) {
+    id = page.uuid()
+    change_shelf(it => it.bring_back(tune, id))
+  }
+}
+
 // A tune is set aside just once, so that's when the person is told.
 fn change_shelf(make_change: pure fn(edit Shelf)) {
   found_unreadable = @saved.change(it => {

@@ -391,3 +391,25 @@ test "the tune that's showing isn't lost when another tab saves one that can't b
   expect tab.is_visible(unreadable_notice) and saved_text(tab).contains(too_long_a)
   expect my_lines(tab) == [label_b]
 }
+
+test "a waltz that an earlier version set aside comes back, apart from the tune that took its id" {
+  set_time_limit(120s)
+  waltz = "2.100.flowing...G4-2.3-4.2"
+  tab = open_blank_tab()
+  tab.store(
+    :local,
+    "songs",
+    `{"current":"2.100.flowing...A4-2","earlier":["`
+      + too_long_a
+      + `","`
+      + waltz
+      + `"],"tags":[`
+      + `{"id":"x"},{"id":"y","is_set_aside":true},{"id":"x","name":"Waltz","is_set_aside":true}]}`,
+  )
+  tab.visit("/")
+  expect heading(tab) == "Your tune" and not tab.is_visible(unreadable_notice)
+  tab.reload()
+  choose(tab, "Waltz")
+  expect link_of(tab) == "/?tune={waltz}" and my_lines(tab) == ["Waltz", "A · 2 bars"]
+  expect saved_text(tab).contains(too_long_a)
+}
