@@ -2,7 +2,7 @@
 // prices the uncut melody, an eighth at a time. These lemmas show that the totals are the same.
 import ../music/chord { Chord }
 import ../music/melody { Melody, Note }
-import ../music/meter { Grid }
+import ../music/meter { Grid, steps_of }
 import ./cost { HalfBar, Taste }
 import ./harmonizer { loop_cost }
 import ./stated
@@ -18,7 +18,8 @@ pub proof fn totals_agree(
   require taste.meter == grid.meter
   require chords.size == tune.size and from <= tune.size and tune.size == 2 * grid.bars
   require every i, half_bar in tune {
-    half_bar.notes == grid.notes_in(melody, i)
+    grid.notes_in(melody, i) returns _
+      and half_bar.notes == grid.notes_in(melody, i)
       and half_bar.pickup == grid.pickup
       and half_bar.is_anchor == stated.expects_home(taste.key, melody, grid, i)
   }
@@ -28,21 +29,87 @@ pub proof fn totals_agree(
   decreases chords.size - from
 
   if from < chords.size {
-    half_bar_agrees(taste, melody, grid, chords[from], from)
+    half_bar_agrees(taste, melody, grid, chords[from], from, tune[from].notes)
     totals_agree(taste, melody, grid, tune, chords, from + 1)
   }
 }
 
 // A half bar has one run of eighths before the loop's end, and another after its start. Either may
 // be empty.
-proof fn half_bar_agrees(taste: Taste, melody: Melody, grid: Grid, chord: Chord, half_bar: Size) {
+proof fn half_bar_agrees(
+  taste: Taste,
+  melody: Melody,
+  grid: Grid,
+  chord: Chord,
+  half_bar: Size,
+  notes: [Note],
+) {
   require taste.meter == grid.meter and half_bar < 2 * grid.bars
-  claim taste.stated_holding(grid.notes_in(melody, half_bar), grid.pickup, chord)
+  require grid.notes_in(melody, half_bar) returns _ and notes == grid.notes_in(melody, half_bar)
+  claim taste.stated_holding(notes, grid.pickup, chord)
     == stated.holding_cost(taste.key, taste.style, melody, grid, chord, half_bar)
 
   (span, steps) = (grid.unwrapped(half_bar), grid.steps())
-  run_agrees(taste, melody, grid, chord, min(span.start, steps), min(span.end, steps))
-  run_agrees(taste, melody, grid, chord, max(span.start - steps, 0), max(span.end - steps, 0))
+  (from, to) = (min(span.start, steps), min(span.end, steps))
+  (again, last) = (max(span.start - steps, 0), max(span.end - steps, 0))
+  run_agrees(taste, melody, grid, chord, from, to)
+  run_agrees(taste, melody, grid, chord, again, last)
+  prove notes == melody.within(from, to).notes + melody.within(again, last).notes
+  prove taste.stated_holding(notes, grid.pickup, chord)
+    == eighths_cost(taste, melody, grid, chord, from, to)
+      + eighths_cost(taste, melody, grid, chord, again, last)
+  prove stated.loop_length(grid) == steps
+  prove 0 <= again <= last <= from <= to <= steps
+  prove every eighth in 0..steps {
+    (stated.chord_over(grid, eighth) == half_bar) == (again <= eighth < last or from <= eighth < to)
+  } by {
+    places_agree(grid, eighth)
+    steps_of(grid, half_bar, eighth)
+  }
+
+  sum_of_two_runs(
+    again,
+    last,
+    from,
+    to,
+    steps,
+    eighth => stated.eighth_cost(taste.key, taste.style, melody, grid, chord, eighth),
+    eighth => if stated.chord_over(grid, eighth) == half_bar {
+      stated.eighth_cost(taste.key, taste.style, melody, grid, chord, eighth)
+    } else {
+      0
+    },
+  )
+}
+
+// The code and the help put each eighth under the same chord.
+proof fn places_agree(grid: Grid, eighth: Int) {
+  require 0 <= eighth < grid.steps()
+  claim grid.half_bar_at(eighth) == stated.chord_over(grid, eighth)
+}
+
+// `kept` is `cost` from `a` up to `b` and from `c` up to `d`, and elsewhere it's nothing.
+proof fn sum_of_two_runs(
+  a: Int,
+  b: Int,
+  c: Int,
+  d: Int,
+  end: Int,
+  cost: fn(Int) -> Int,
+  kept: fn(Int) -> Int,
+) {
+  require 0 <= a <= b <= c <= d <= end
+  require every i in 0..end {
+    kept(i) == if a <= i < b or c <= i < d { cost(i) } else { 0 }
+  }
+
+  claim range_list(0, end).sum(kept) == range_list(a, b).sum(cost) + range_list(c, d).sum(cost)
+
+  prove range_list(0, a).sum(kept) == 0
+  prove range_list(a, b).sum(kept) == range_list(a, b).sum(cost)
+  prove range_list(b, c).sum(kept) == 0
+  prove range_list(c, d).sum(kept) == range_list(c, d).sum(cost)
+  prove range_list(d, end).sum(kept) == 0
 }
 
 proof fn run_agrees(taste: Taste, melody: Melody, grid: Grid, chord: Chord, from: Size, to: Size) {

@@ -64,6 +64,19 @@ pub fn Grid.unwrapped(self, half_bar: Size) -> Span {
   }
 }
 
+// A half bar has just those steps of the loop that it would cover this time round or the next.
+pub proof fn steps_of(grid: Grid, half_bar: Size, step: Int) {
+  require half_bar < grid.half_bar_count() and 0 <= step < grid.steps()
+  claim (grid.half_bar_at(step) == half_bar)
+    == (grid.unwrapped(half_bar).covers(step)
+      or grid.unwrapped(half_bar).covers(step + grid.steps()))
+}
+
+// There are some steps from `from` up to `to`, and all are in the loop, and in this half bar.
+pub spec fn Grid.is_inside(self, from: Int, to: Int, half_bar: Int) -> Bool {
+  0 <= from < to <= @steps() and every step in from..to { @half_bar_at(step) == half_bar }
+}
+
 // The part of a span that's before the loop's end, and then the rest, which comes round to its
 // start. A part with no steps is left out.
 pub fn Grid.wrap(self, span: Span) -> List<Span> {
@@ -80,7 +93,24 @@ pub fn Grid.wrap(self, span: Span) -> List<Span> {
 }
 
 // Where a half bar lies in the loop. That's two places if it spans the loop's end.
-pub fn Grid.spans(self, half_bar: Size) -> List<Span> { @wrap(@unwrapped(half_bar)) }
+pub fn Grid.spans(self, half_bar: Size) -> List<Span> {
+  require half_bar < @half_bar_count()
+  claim every span in result { @is_inside(span.start, span.end, half_bar) }
+  claim every step in 0..@steps() {
+    if @half_bar_at(step) == half_bar {
+      any span in result { span.covers(step) }
+    }
+  }
+
+  prove every step in 0..@steps() {
+    (@half_bar_at(step) == half_bar)
+      == (@unwrapped(half_bar).covers(step) or @unwrapped(half_bar).covers(step + @steps()))
+  } by {
+    steps_of(self, half_bar, step)
+  }
+
+  @wrap(@unwrapped(half_bar))
+}
 
 // As much of a half bar as lies in one place.
 pub data Column { half_bar: Size, span: Span }
@@ -93,16 +123,25 @@ pub fn Grid.columns(self) -> List<Column> {
   }
 
   claim every column in result {
-    every step in column.span.start..column.span.end {
-      0 <= step < @steps() and @half_bar_at(step) == column.half_bar
-    }
+    @is_inside(column.span.start, column.span.end, column.half_bar)
   }
 
   var columns = List<Column>()
   for half_bar in 0..@half_bar_count() {
-    for span in @spans(half_bar) { columns.push(Column { half_bar, span }) }
+    invariant every column in columns {
+      @is_inside(column.span.start, column.span.end, column.half_bar)
+    }
+
+    invariant every step in 0..@steps() {
+      if @half_bar_at(step) < half_bar {
+        any column in columns { column.span.covers(step) }
+      }
+    }
+
+    columns += @spans(half_bar).map(span => Column { half_bar, span })
   }
 
+  prove every step in 0..@steps() { @half_bar_at(step) < @half_bar_count() }
   columns.sort_by(column => column.span.start)
   columns
 }

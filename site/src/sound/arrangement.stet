@@ -1,7 +1,7 @@
 // Turns a melody and its chords into the notes that are played.
 import ../music/chord { Chord, pitch_class }
 import ../music/melody { Melody, Note }
-import ../music/meter { Grid, Span }
+import ../music/meter { Grid, Span, steps_of }
 
 pub type Voice = lead | keys | bass
 
@@ -98,10 +98,42 @@ fn accompany(
   })
 }
 
+// The sound is one of the chord's notes, and lies within its half bar, at either end of the loop.
+spec fn backs_in_loop(sound: Sound, chord: Chord, grid: Grid, half_bar: Int) -> Bool {
+  sound.voice != :lead
+    and chord.holds(sound.pitch)
+    and grid.is_inside(sound.start, sound.start + sound.length, half_bar)
+}
+
 // A note that the loop's end cuts is struck again at its start, for the rest of its length.
-fn Sound.wrapped(self, grid: Grid) -> List<Sound> {
-  grid.wrap(Span { start: @start, end: @start + @length })
-    .map(part => Sound { ..self, start: part.start, length: part.length() })
+fn accompany_in_loop(
+  chord: Chord,
+  grid: Grid,
+  half_bar: Size,
+  pattern: Pattern,
+  is_change: Bool,
+) -> List<Sound> {
+  require half_bar < grid.half_bar_count()
+  claim every sound in result { backs_in_loop(sound, chord, grid, half_bar) }
+
+  prove every step in 0..grid.steps() {
+    (grid.half_bar_at(step) == half_bar)
+      == (grid.unwrapped(half_bar).covers(step)
+        or grid.unwrapped(half_bar).covers(step + grid.steps()))
+  } by {
+    steps_of(grid, half_bar, step)
+  }
+
+  var sounds = List<Sound>()
+  for sound in accompany(chord, grid, half_bar, pattern, is_change) {
+    invariant every it in sounds { backs_in_loop(it, chord, grid, half_bar) }
+
+    parts = grid.wrap(Span { start: sound.start, end: sound.start + sound.length })
+    prove every part in parts { grid.is_inside(part.start, part.end, half_bar) }
+    sounds += parts.map(part => Sound { ..sound, start: part.start, length: part.length() })
+  }
+
+  sounds
 }
 
 fn lead(note: Note) -> Sound {
@@ -119,17 +151,13 @@ pub fn arrange(melody: Melody, chords: [Chord], grid: Grid, pattern: Pattern) ->
 
   // All the rest belongs to the chord of its half bar, at whichever end of the loop that is.
   claim every i in melody.notes.size..result.size {
-    any half_bar, chord in chords {
-      any span in grid.spans(half_bar) { backs(result[i], chord, span) }
-    }
+    any half_bar, chord in chords { backs_in_loop(result[i], chord, grid, half_bar) }
   }
 
   var sounds = melody.notes.map(lead)
   for half_bar, chord in chords {
     is_change = chord != chords[half_bar - half_bar % 2]
-    for sound in accompany(chord, grid, half_bar, pattern, is_change) {
-      sounds.append(sound.wrapped(grid))
-    }
+    sounds.append(accompany_in_loop(chord, grid, half_bar, pattern, is_change))
   }
 
   sounds
