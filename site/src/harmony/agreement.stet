@@ -2,7 +2,7 @@
 // prices the uncut melody, an eighth at a time. These lemmas show that the totals are the same.
 import ../music/chord { Chord }
 import ../music/melody { Melody, Note }
-import ../music/meter { Grid, steps_of }
+import ../music/meter { Grid }
 import ./cost { HalfBar, Taste }
 import ./harmonizer { loop_cost }
 import ./stated
@@ -58,13 +58,10 @@ proof fn half_bar_agrees(
   prove taste.stated_holding(notes, grid.pickup, chord)
     == eighths_cost(taste, melody, grid, chord, from, to)
       + eighths_cost(taste, melody, grid, chord, again, last)
-  prove stated.loop_length(grid) == steps
-  prove 0 <= again <= last <= from <= to <= steps
+
+  // Those two runs are just the eighths that the help puts under this chord.
   prove every eighth in 0..steps {
     (stated.chord_over(grid, eighth) == half_bar) == (again <= eighth < last or from <= eighth < to)
-  } by {
-    places_agree(grid, eighth)
-    steps_of(grid, half_bar, eighth)
   }
 
   sum_of_two_runs(
@@ -80,12 +77,6 @@ proof fn half_bar_agrees(
       0
     },
   )
-}
-
-// The code and the help put each eighth under the same chord.
-proof fn places_agree(grid: Grid, eighth: Int) {
-  require 0 <= eighth < grid.steps()
-  claim grid.half_bar_at(eighth) == stated.chord_over(grid, eighth)
 }
 
 // `kept` is `cost` from `a` up to `b` and from `c` up to `d`, and elsewhere it's nothing.

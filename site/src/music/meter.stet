@@ -64,14 +64,6 @@ pub fn Grid.unwrapped(self, half_bar: Size) -> Span {
   }
 }
 
-// A half bar has just those steps of the loop that it would cover this time round or the next.
-pub proof fn steps_of(grid: Grid, half_bar: Size, step: Int) {
-  require half_bar < grid.half_bar_count() and 0 <= step < grid.steps()
-  claim (grid.half_bar_at(step) == half_bar)
-    == (grid.unwrapped(half_bar).covers(step)
-      or grid.unwrapped(half_bar).covers(step + grid.steps()))
-}
-
 // There are some steps from `from` up to `to`, and all are in the loop, and in this half bar.
 pub spec fn Grid.is_inside(self, from: Int, to: Int, half_bar: Int) -> Bool {
   0 <= from < to <= @steps() and every step in from..to { @half_bar_at(step) == half_bar }
@@ -102,13 +94,6 @@ pub fn Grid.spans(self, half_bar: Size) -> List<Span> {
     }
   }
 
-  prove every step in 0..@steps() {
-    (@half_bar_at(step) == half_bar)
-      == (@unwrapped(half_bar).covers(step) or @unwrapped(half_bar).covers(step + @steps()))
-  } by {
-    steps_of(self, half_bar, step)
-  }
-
   @wrap(@unwrapped(half_bar))
 }
 
@@ -128,10 +113,6 @@ pub fn Grid.columns(self) -> List<Column> {
 
   var columns = List<Column>()
   for half_bar in 0..@half_bar_count() {
-    invariant every column in columns {
-      @is_inside(column.span.start, column.span.end, column.half_bar)
-    }
-
     invariant every step in 0..@steps() {
       if @half_bar_at(step) < half_bar {
         any column in columns { column.span.covers(step) }
@@ -141,7 +122,6 @@ pub fn Grid.columns(self) -> List<Column> {
     columns += @spans(half_bar).map(span => Column { half_bar, span })
   }
 
-  prove every step in 0..@steps() { @half_bar_at(step) < @half_bar_count() }
   columns.sort_by(column => column.span.start)
   columns
 }

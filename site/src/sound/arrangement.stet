@@ -1,7 +1,7 @@
 // Turns a melody and its chords into the notes that are played.
 import ../music/chord { Chord, pitch_class }
 import ../music/melody { Melody, Note }
-import ../music/meter { Grid, Span, steps_of }
+import ../music/meter { Grid, Span }
 
 pub type Voice = lead | keys | bass
 
@@ -115,14 +115,6 @@ fn accompany_in_loop(
 ) -> List<Sound> {
   require half_bar < grid.half_bar_count()
   claim every sound in result { backs_in_loop(sound, chord, grid, half_bar) }
-
-  prove every step in 0..grid.steps() {
-    (grid.half_bar_at(step) == half_bar)
-      == (grid.unwrapped(half_bar).covers(step)
-        or grid.unwrapped(half_bar).covers(step + grid.steps()))
-  } by {
-    steps_of(grid, half_bar, step)
-  }
 
   var sounds = List<Sound>()
   for sound in accompany(chord, grid, half_bar, pattern, is_change) {
