@@ -97,8 +97,8 @@ pub fn Grid.spans(self, half_bar: Size) -> List<Span> {
   @wrap(@unwrapped(half_bar))
 }
 
-// As much of a half bar as lies in one place.
-pub data Column { half_bar: Size, span: Span }
+// As much of a half bar as lies in one place. Its first two fields tell it from the others.
+pub data Column { half_bar: Size, is_in_pickup: Bool, span: Span }
 
 // The loop as the page shows it, from left to right.
 pub fn Grid.columns(self) -> List<Column> {
@@ -119,7 +119,8 @@ pub fn Grid.columns(self) -> List<Column> {
       }
     }
 
-    columns += @spans(half_bar).map(span => Column { half_bar, span })
+    columns += @spans(half_bar)
+      .map(span => Column { half_bar, is_in_pickup: span.start < @pickup, span })
   }
 
   columns.sort_by(column => column.span.start)

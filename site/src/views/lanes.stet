@@ -2,7 +2,7 @@
 import icons { Icon }
 import ../harmony/preferences { Style }
 import ../music/chord { Chord }
-import ../music/meter { Span }
+import ../music/meter { Column }
 import ../music/spelling { chord_name, numeral }
 import ../player
 import ../studio
@@ -30,38 +30,38 @@ view Lane(style: Style) {
       <span class="cost">"cost {@version.cost}"</span>
     </div>
     <div class="chords">
-      for column in studio.columns key column.span.start {
-        index = column.half_bar
-        <ChordButton style={style} index={index} span={column.span} chord={@version.chords[index]}/>
+      for column in studio.columns key (column.half_bar, column.is_in_pickup) {
+        <ChordButton style={style} column={column} chord={@version.chords[column.half_bar]}/>
       }
     </div>
   </div>
 }
 
 // A chord that spans the loop's end has a button at each end.
-view ChordButton(style: Style, index: Size, span: Span, chord: Chord) {
-  live is_pinned = studio.song.pins[index] is not none
+view ChordButton(style: Style, column: Column, chord: Chord) {
+  live index = column.half_bar
+  live is_pinned = studio.song.pins[@index] is not none
   live name = chord_name(studio.key, chord)
   live degree = numeral(studio.key, chord)
-  live place = if span.start < studio.grid.pickup { ", in the pickup" } else { "" }
-  live label = "{studio.grid.half_bar_name(index)}{@place}: {@name}"
+  live place = if column.is_in_pickup { ", in the pickup" } else { "" }
+  live label = "{studio.grid.half_bar_name(@index)}{@place}: {@name}"
 
   fn select() {
     studio.choose_style(style)
-    studio.select(index)
+    studio.select(@index)
     player.try_chord(chord)
   }
 
   <button
     class="plain chord"
-    class.opens-bar={studio.grid.place_in_bar(span.start) == 0}
-    class.closes-bar={studio.grid.place_in_bar(span.end) == 0}
+    class.opens-bar={studio.grid.place_in_bar(column.span.start) == 0}
+    class.closes-bar={studio.grid.place_in_bar(column.span.end) == 0}
     class.wordy={@name.char_count() > 3 or @degree.char_count() > 4}
-    class.sounding={player.sounding_half_bar == index}
+    class.sounding={player.sounding_half_bar == @index}
     class.pinned={@is_pinned}
-    style.--length={span.length()}
+    style.--length={column.span.length()}
     aria-label={if @is_pinned { "{@label}, pinned" } else { @label }}
-    aria-current={studio.style == style and studio.selected == index}
+    aria-current={studio.style == style and studio.selected == @index}
     on.click={select()}
     on.dblclick={studio.toggle_pin(chord)}
   >

@@ -34,7 +34,7 @@ pub view Roll() {
       for pitch in lowest_pitch..=highest_pitch {
         if studio.key.has_pitch(pitch) { <div class="in-key" style.--row={row_of(pitch)}></div> }
       }
-      for column in studio.columns key column.span.start {
+      for column in studio.columns key (column.half_bar, column.is_in_pickup) {
         <Column
           span={column.span}
           chord={studio.chords[column.half_bar]}
