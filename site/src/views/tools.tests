@@ -125,6 +125,8 @@ test "both settings are chosen by arrows or by typing, which switches no version
   for key in to_two { tab.press(key) }
   expect settings(tab) == "three_four, 2, 2 bars" and tab.is_focused("Pickup")
   expect read_all(tab, ".chosen .title") == "Plain"
+  tab.press("ctrl+z")
+  expect settings(tab) == "three_four, {to_two.size - 1}, 2 bars"
 }
 
 test "both settings are in reach on a phone" {
