@@ -12,8 +12,11 @@ pub data Sound { voice: Voice, pitch: Int, start: Int, length: Int }
 // none of them plays.
 type Finger = bass | low | middle | high | thumb
 
+const longest_half_bar = 4
+
 // One note of a pattern, which fills a half bar.
-data Stroke { finger: Finger, start: Size, length: Size } where length > 0
+data Stroke { finger: Finger, start: Size, length: Size }
+  where length > 0 and start + length <= longest_half_bar
 
 pub table Pattern | title: Str {
   flowing         | "Flowing"
