@@ -6,7 +6,7 @@ import ./harmony/preferences { Style }
 import ./harmony/stated
 import ./music/chord { Chord }
 import ./music/key { Key, estimate_key }
-import ./music/melody { Length, Melody, max_bars }
+import ./music/melody { Length, Melody, highest_pitch, lowest_pitch, max_bars }
 import ./music/meter { Bars, Grid, Meter }
 import ./music/samples { Sample, sample_with }
 import ./sound/arrangement { Pattern }
@@ -99,6 +99,38 @@ pub fn Song.set_pickup(edit self, pickup: Size) {
   claim @heard().notes == (old self).heard().notes and @steps() == (old self).steps()
 
   @pickup = pickup
+}
+
+// Moves the notes, the pins and a chosen key, with those in removed bars. Returns false if a note
+// would leave the roll.
+pub fn Song.transpose(edit self, semitones: Int) -> Bool {
+  claim result
+    == every note in old @melody.notes { lowest_pitch <= note.pitch + semitones <= highest_pitch }
+
+  claim if not result { identical(self, old self) }
+
+  // The tempo, the meter, the pickup, the bars and the accompaniment stay, and so does the rhythm.
+  claim identical(self, Song { ..old self, melody: @melody, pins: @pins, chosen_key: @chosen_key })
+  claim if result { @melody.is_transposed_from(old @melody, semitones) }
+
+  // Each pin keeps its place and its kind, and none appears.
+  claim every i in 0..max_half_bars { @pins[i]?.quality == (old @pins[i])?.quality }
+  claim every i in 0..max_half_bars {
+    if result and @pins[i] is some(pin) and old @pins[i] is some(was) {
+      pin.root == (was.root + semitones).floor_mod(12)
+    }
+  }
+
+  // A chosen key keeps its mode, and an estimated one stays estimated.
+  claim @chosen_key?.mode == (old @chosen_key)?.mode
+  claim if result and @chosen_key is some(key) and old @chosen_key is some(was) {
+    key.tonic == (was.tonic + semitones).floor_mod(12)
+  }
+
+  @melody = @melody.transposed(semitones) else return false
+  for edit pin in @pins { pin = pin.map(chord => chord.transposed(semitones)) }
+  @chosen_key = @chosen_key.map(key => key.transposed(semitones))
+  true
 }
 
 pub fn Song.pin_count(self) -> Size { @pins[..@half_bar_count()].count(pin => pin is not none) }

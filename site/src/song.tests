@@ -80,3 +80,45 @@ test "Amazing Grace ends at home in each version" {
   ending = chords(song, each(Style.all))[28..]
   expect [ending[0], ending[2]].all(it => it == chord_named("G") or it == chord_named("Gmaj7"))
 }
+
+fn transposed(take song: Song, semitones: Int) -> Song? {
+  if song.transpose(semitones) { song } else { none }
+}
+
+test "transposing moves the notes and pins of removed bars too, and a chosen key" {
+  var song = Song { melody: tune("r-1 B4-9 r-2 C4-4"), bars: 1, chosen_key: a_minor }
+  song.toggle_pin(1, chord_named("G7"))
+  song.toggle_pin(63, chord_named("Bdim"))
+  expect song.transpose(1)
+  expect song.melody == tune("r-1 C5-9 r-2 Cs4-4")
+  expect song.pins[1] == chord_named("A♭7") and song.pins[63] == chord_named("Cdim")
+  expect song.chosen_key == Key { tonic: 10, mode: :minor }
+}
+
+test "a tune is transposed as far as the roll's edge, even by a note in a removed bar" {
+  song = Song { melody: tune("Gs3-8 Gs5-8"), bars: each(1, 2) }
+  expect transposed(song, 1)?.melody == tune("A3-8 A5-8") and transposed(song, 2) is none
+  expect transposed(song, -1)?.melody == tune("G3-8 G5-8") and transposed(song, -2) is none
+}
+
+test "transposing back restores a song" (song: Song, is_up: Bool) {
+  semitones = if is_up { 1 } else { -1 }
+  if transposed(song, semitones) is some(moved) { expect transposed(moved, -semitones) == song }
+}
+
+test "a sample's estimated key moves with it, as far as it can go" {
+  (song, semitones) = (Song.of_sample(each(Sample.all)), each(-14..=14))
+  if transposed(song, semitones) is some(moved) {
+    expect moved.key().tonic == (song.key().tonic + semitones).floor_mod(12)
+    expect moved.key().mode == song.key().mode and moved.chosen_key is none
+  }
+}
+
+test "a pinned tune costs the same in every key" {
+  set_time_limit(120s)
+  var song = Song { melody: tune("B4-4 A4-4 Gs4-2 r-2 Fs4-4"), bars: 2 }
+  song.chosen_key = Key { tonic: 11, mode: each(:major, :minor) }
+  song.toggle_pin(1, chord_named("B7"))
+  before = costs(song)
+  for _ in 0..11 { expect song.transpose(-1) and costs(song) == before }
+}

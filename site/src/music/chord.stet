@@ -33,6 +33,13 @@ pub fn Chord.holds(self, pitch: Int) -> Bool {
   @quality.intervals.has(pitch_class(pitch_class(pitch) - @root))
 }
 
+pub fn Chord.transposed(self, semitones: Int) -> Chord {
+  // It holds a note that has moved with it just when it held that note before.
+  claim every pitch in 0..128 { result.holds(pitch + semitones) == @holds(pitch) }
+
+  Chord { ..self, root: pitch_class(@root + semitones) }
+}
+
 // There are nine qualities on each of twelve roots.
 pub const chord_count = 108
 

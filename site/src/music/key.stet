@@ -36,6 +36,10 @@ pub fn Key.parallel(self) -> Key {
   Key { tonic: @tonic, mode: if @mode is :major { :minor } else { :major } }
 }
 
+pub fn Key.transposed(self, semitones: Int) -> Key {
+  Key { ..self, tonic: pitch_class(@tonic + semitones) }
+}
+
 // Tunes tend to begin in the tonic's chord, and to end on the tonic. A tune that's still being
 // entered may stop anywhere, so its ending mustn't count for much.
 const opening_bonus = 30

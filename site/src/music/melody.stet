@@ -107,3 +107,27 @@ pub fn Melody.remove(edit self, note: Note) {
 
   @notes.retain(other => other != note)
 }
+
+// The same tune this many semitones higher, or none if a note would leave the roll.
+pub fn Melody.transposed(self, semitones: Int) -> Melody? {
+  claim (result is not none)
+    == every note in @notes { lowest_pitch <= note.pitch + semitones <= highest_pitch }
+
+  claim if result is some(moved) { moved.is_transposed_from(self, semitones) }
+
+  var notes = List<Note>()
+  for note in @notes {
+    notes.push(Note { ..note, pitch: try Pitch.of(note.pitch + semitones) })
+  }
+
+  Melody { notes }
+}
+
+// It has the original's rhythm, and each of its notes is this many semitones higher.
+pub spec fn Melody.is_transposed_from(self, original: Melody, semitones: Int) -> Bool {
+  @notes.size == original.notes.size and every i, note in original.notes {
+    @notes[i].start == note.start
+      and @notes[i].length == note.length
+      and @notes[i].pitch == note.pitch + semitones
+  }
+}
