@@ -106,9 +106,11 @@ test "transposing back restores a song" (song: Song, is_up: Bool) {
   if transposed(song, semitones) is some(moved) { expect transposed(moved, -semitones) == song }
 }
 
-test "a sample's estimated key moves with it, as far as it can go" {
-  (song, semitones) = (Song.of_sample(each(Sample.all)), each(-14..=14))
+test "a sample keeps its title, and its estimated key moves with it, as far as it can go" {
+  (sample, semitones) = (each(Sample.all), each(-14..=14))
+  song = Song.of_sample(sample)
   if transposed(song, semitones) is some(moved) {
+    expect moved.title() == sample.title
     expect moved.key().tonic == (song.key().tonic + semitones).floor_mod(12)
     expect moved.key().mode == song.key().mode and moved.chosen_key is none
   }

@@ -131,3 +131,9 @@ pub spec fn Melody.is_transposed_from(self, original: Melody, semitones: Int) ->
       and @notes[i].pitch == note.pitch + semitones
   }
 }
+
+// Whether it's the other melody, in the same key or in another.
+pub fn Melody.is_same_tune(self, other: Melody) -> Bool {
+  (some(first), some(other_first)) = (@notes.first(), other.notes.first()) else return self == other
+  other.transposed(first.pitch - other_first.pitch) == self
+}

@@ -35,3 +35,10 @@ test "each step sounds the last note that was put over it" (notes: List<Note>) {
     expect melody.note_at(step)?.pitch == notes.last_where(note => note.covers(step))?.pitch
   }
 }
+
+test "a tune is the same in another key, but not with another rhythm, interval or note" {
+  melody = tune("C4-2 r-1 E4-1")
+  expect melody.is_same_tune(melody) and melody.is_same_tune(tune("A3-2 r-1 Cs4-1"))
+  other = tune(each("", "D4-2", "D4-2 Fs4-1", "D4-2 r-1 F4-1", "D4-2 r-1 Fs4-2", "A5-2 r-1 A5-1"))
+  expect not melody.is_same_tune(other) and not other.is_same_tune(melody)
+}

@@ -50,8 +50,11 @@ pub table Sample | title: Str         | tempo: Int | meter: Meter | pickup: Size
 
 pub fn Sample.melody(self) -> Melody { notation.parse(@text) else panic("a sample is miswritten") }
 
-// The sample that has this melody, if there is one.
+// The sample that has this melody in some key, if there is one.
 pub fn sample_with(melody: Melody) -> Sample? {
-  if notation.parse(former_auld_lang_syne) == melody { return :auld_lang_syne }
-  Sample.all.first_where(sample => sample.melody() == melody)
+  if notation.parse(former_auld_lang_syne) is some(former) and melody.is_same_tune(former) {
+    return :auld_lang_syne
+  }
+
+  Sample.all.first_where(sample => melody.is_same_tune(sample.melody()))
 }
