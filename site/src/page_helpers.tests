@@ -1,4 +1,4 @@
-import test_tabs { BrowserTab, css, open_tab }
+import test_tabs { BrowserTab, css, open_tab, role }
 import ./sound/speaker { Speaker, Tone }
 
 // Each has seven notes, in the first two of its four bars.
@@ -32,6 +32,26 @@ pub fn link_of(tab: BrowserTab) -> Text {
   link = tab.copied() else panic("nothing was copied")
   link[link.find_last('/') else panic("not a link: {link}")..]
 }
+
+pub fn choose(tab: BrowserTab, label: Str) {
+  tab.click("Tunes")
+  tab.click(role(:menuitem, label))
+}
+
+pub fn my_lines(tab: BrowserTab) -> List<Text> {
+  tab.click("Tunes")
+  lines = tab.texts(css(".tune"))
+  tab.press("escape")
+  lines
+}
+
+pub fn rename(tab: BrowserTab, name: Str) {
+  tab.click("Name this tune")
+  tab.type("Name", name)
+  tab.press("enter")
+}
+
+pub fn heading(tab: BrowserTab) -> Text { read_all(tab, ".toolbar h2") }
 
 pub fn open_empty() -> BrowserTab {
   tab = open_tab("/")

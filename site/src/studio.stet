@@ -87,6 +87,19 @@ pub fn choose_meter(chosen: Meter) {
   })
 }
 
+pub fn transpose(semitones: Int) {
+  change(it => {
+    if not it.transpose(semitones) { toasts.show(why_not_transposed(semitones)) }
+  })
+}
+
+// The note that's in the way may be one that the roll doesn't show.
+fn why_not_transposed(semitones: Int) -> Text {
+  (way, edge) = if semitones > 0 { ("higher", "top") } else { ("lower", "bottom") }
+  place = if @melody.transposed(semitones) is none { "" } else { " in a removed bar" }
+  "This tune can't go {way}, since a note{place} is at the {edge} of the piano roll."
+}
+
 // Begins another tune. Opening a sample or an empty song over itself leaves nothing to undo.
 pub fn begin(opened: Song) {
   is_same = opened == @song and @shelf.current.id == @tune_id and not @shelf.keeps_current()

@@ -1,41 +1,23 @@
 // The person's own tunes, as the page shows them.
 import test_tabs { BrowserTab, css, open_blank_tab, open_tab, role }
-import ./page_helpers { click_roll, link_of, read_all, tune_a, tune_b }
+import ./page_helpers {
+  choose, click_roll, heading, link_of, my_lines, read_all, rename, tune_a, tune_b,
+}
 
 with test_tabs
 
 const label_a = "C D E F G A · 4 bars"
 const label_b = "A B C B A E · 4 bars"
 
-fn choose(tab: BrowserTab, label: Str) {
-  tab.click("Tunes")
-  tab.click(role(:menuitem, label))
-}
-
-fn my_lines(tab: BrowserTab) -> List<Text> {
-  tab.click("Tunes")
-  lines = tab.texts(css(".tune"))
-  tab.press("escape")
-  lines
-}
-
 fn note_count(tab: BrowserTab) -> Int { tab.count(css(".note")) }
 
 // Adds a quarter note after the last one in tune A or B.
 fn add_note(tab: BrowserTab) { click_roll(tab, F64(2 * note_count(tab)) + 2.5, 60) }
 
-fn rename(tab: BrowserTab, name: Str) {
-  tab.click("Name this tune")
-  tab.type("Name", name)
-  tab.press("enter")
-}
-
 fn delete(tab: BrowserTab, label: Str) {
   choose(tab, "Delete {label}")
   tab.click("Delete")
 }
-
-fn heading(tab: BrowserTab) -> Text { read_all(tab, ".toolbar h2") }
 
 fn saved_text(tab: BrowserTab) -> Text { tab.stored(:local, "songs") else "" }
 

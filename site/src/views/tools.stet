@@ -13,7 +13,7 @@ pub view Tools() {
   <div class="toolbar">
     // If another tab opens a different tune, a name that's half typed mustn't go to that one.
     <TuneName key={studio.tune_id}/>
-    <KeyPicker/>
+    <div class="key"><KeyPicker/><Transposer/></div>
     <BarStepper/>
     <MeterPicker/>
     <PickupPicker/>
@@ -74,6 +74,13 @@ view KeyPicker() {
       for name in all_keys.map(key_name) { <option value={name}>{name}</option> }
     </select>
   </label>
+}
+
+// Neither is disabled at the roll's edge, so that it keeps the focus, and can say what's in the
+// way.
+view Transposer() {
+  <IconButton label="Transpose down" icon={icons.arrow_down} on.click={studio.transpose(-1)}/>
+  <IconButton label="Transpose up" icon={icons.arrow_up} on.click={studio.transpose(1)}/>
 }
 
 view MeterPicker() {
