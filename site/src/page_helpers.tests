@@ -115,5 +115,9 @@ pub FakeSpeaker is Speaker {
     tone.seconds = min(tone.seconds, time - tone.start)
   }
 
+  fn end_all(edit self, time: F64) {
+    for edit tone in @tones { tone.seconds = min(tone.seconds, time - tone.start) }
+  }
+
   fn hush(edit self) { @tones.clear() }
 }

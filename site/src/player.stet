@@ -51,6 +51,7 @@ task play_loop {
 
   Speaker.hush()
   var next = Cue { step: 0, time: 0.0 }, waiting = List<Cue>(), held: Note? = none
+  var times_transposed = studio.times_transposed
   loop {
     now = Speaker.now()
 
@@ -72,6 +73,13 @@ task play_loop {
 
       held = note
 
+      // What's still ringing in the old key would clash, so it's struck again in the new one.
+      if times_transposed != studio.times_transposed {
+        times_transposed = studio.times_transposed
+        Speaker.end_all(next.time)
+        play(held_into(@sounds, next.step), next)
+      }
+
       play(@sounds.filter(sound => sound.start == next.step), next)
       waiting.push(next)
       next = Cue { step: next.step + 1, time: next.time + @step_seconds }
@@ -86,6 +94,13 @@ task play_loop {
 // Whether the note on this step is still the last step's, though its length may have changed.
 fn carries_on(last: Note, note: Note?, step: Int) -> Bool {
   note?.start == last.start and note?.pitch == last.pitch and step > last.start
+}
+
+// What's left of the sounds that began before this step.
+fn held_into(sounds: [Sound], step: Int) -> List<Sound> {
+  sounds
+    .filter(sound => sound.start < step < sound.start + sound.length)
+    .map(sound => Sound { ..sound, start: step, length: sound.start + sound.length - step })
 }
 
 fn play(sounds: [Sound], cue: Cue) {

@@ -1,6 +1,7 @@
 import test_tabs { BrowserTab, css, open_tab, wait }
 import ./page_helpers {
-  FakeSpeaker, click_roll, measure, open_empty, open_twinkle, read_all, select_chord,
+  FakeSpeaker, choose, click_roll, heading, measure, my_lines, open_empty, open_twinkle, read_all,
+  rename, select_chord,
 }
 import ./sound/arrangement { Voice }
 import ./sound/midi_helpers { read_midi }
@@ -229,6 +230,81 @@ test "a held note carries on when its chords change" {
   tab.click("Pin Fm")
   wait(2900ms)
   expect sounding(:lead) == [60] and pitches(:lead).size == 1
+}
+
+test "a round that's transposed as it plays goes on in time, and keeps its name and its line" {
+  set_time_limit(240s)
+  tab = open_tab("/")
+  choose(tab, "Row Your Boat")
+  rename(tab, "Round")
+  tab.click("Play")
+
+  // An eighth note lasts 227 ms, so this is in bar 2, and the second wait ends in bar 5.
+  wait(1500ms)
+  tab.focus("Transpose up")
+  for _ in 0..2 { tab.press("enter") }
+  wait(4100ms)
+  expect tab.is_visible("Stop") and Speaker.hush.calls.size == 1
+  began = heard(:lead)[0].start
+  expect heard(:lead)[..11].map(tone => ((ms(tone.start - began) + 1) * 132 / 30_000, tone.pitch))
+    == [
+      (0, 60), (3, 60), (6, 60), (8, 64), (9, 66), (12, 66), (14, 64), (15, 66), (17, 67), (18, 69),
+      (24, 74),
+    ]
+
+  tab.click("Stop")
+  expect heading(tab) == "Round" and my_lines(tab) == ["Round"]
+  tab.click("Download as MIDI")
+  file = read_midi(tab.downloads()[0].body)
+  expect file.meters == [(0, "6/8")] and file.part("lead")[0] == (0, 3, 62)
+  expect file.track_ends == [48, 48, 48, 48]
+}
+
+type Transposer = button | undo | redo | other_tab
+
+test "a held note and its chord go on in the new key, and end when they would have" {
+  set_time_limit(120s)
+  transposer = each(Transposer.all)
+  tab = open_tab("/?tune=1.50.held.0..C4-7")
+  if transposer is :undo {
+    for way in ["up", "down"] { tab.click("Transpose {way}") }
+  }
+
+  if transposer is :redo {
+    for button in ["Transpose up", "Undo"] { tab.click(button) }
+  }
+
+  tab.click("Play")
+
+  // An eighth note lasts 600 ms.
+  wait(700ms)
+  expect sounding(:lead) == [60] and sounding(:bass) == [48]
+  match transposer {
+    :button => tab.click("Transpose up")
+    :undo => tab.click("Undo")
+    :redo => tab.click("Redo")
+    :other_tab => tab.store(:local, "songs", `{"current":"1.50.held.1..Cs4-7"}`)
+  }
+
+  wait(700ms)
+  expect sounding(:lead) == [61] and sounding(:bass) == [49] and sounding(:keys) == [53, 56, 61]
+  began = heard(:lead)[0].start
+  expect Speaker.tones
+      .filter(tone => tone.voice != :keys)
+      .map(tone => (ms(tone.start - began), ms(tone.seconds), tone.pitch))
+    == [(0, 1200, 60), (0, 1200, 48), (1200, 3000, 61), (1200, 1200, 49)]
+}
+
+test "a lone note that's raised in the roll isn't struck again, nor by a press that's refused" {
+  set_time_limit(120s)
+  tab = open_tab("/?tune=1.50.held...Gs5-8")
+  tab.click("Play")
+  tab.focus(css(".roll"))
+  for _ in 60..80 { tab.press("up") }
+  tab.press("shift+up")
+  tab.click("Transpose up")
+  wait(1s)
+  expect lit(tab) == [81] and pitches(:lead) == [80] and pitches(:bass).size == 1
 }
 
 test "a tune's chords end when it's closed" {

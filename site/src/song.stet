@@ -133,6 +133,14 @@ pub fn Song.transpose(edit self, semitones: Int) -> Bool {
   true
 }
 
+// Whether transposing it up or down once would change it into the other song.
+pub fn Song.is_a_semitone_from(self, other: Song) -> Bool {
+  self != other and [-1, 1].any(semitones => {
+    var moved = copy self
+    moved.transpose(semitones) and moved == other
+  })
+}
+
 pub fn Song.pin_count(self) -> Size { @pins[..@half_bar_count()].count(pin => pin is not none) }
 
 // Pins the chord, or unpins it if it's the one that's pinned there already.

@@ -24,6 +24,7 @@ pub var tune_id: TuneId = @shelf.current.id
 pub var song: Song = @shelf.current.song() else Song.of_sample(:auld_lang_syne)
 pub var style = Style.plain
 pub var songs_opened = 0
+pub var times_transposed = 0
 var is_sliding = false
 var last_selected: HalfBarIndex = 0
 var history = History<Draft>.new()
@@ -88,9 +89,15 @@ pub fn choose_meter(chosen: Meter) {
 }
 
 pub fn transpose(semitones: Int) {
-  change(it => {
-    if not it.transpose(semitones) { toasts.show(why_not_transposed(semitones)) }
-  })
+  var moved = copy @song
+  if not moved.transpose(semitones) { return toasts.show(why_not_transposed(semitones)) }
+  count_if_transposed(moved)
+  step_to(Draft { id: @tune_id, song: moved })
+}
+
+// The player has to know, whether it comes from a button, from Undo or Redo, or from another tab.
+fn count_if_transposed(next: Song) {
+  if next.is_a_semitone_from(@song) { @times_transposed += 1 }
 }
 
 // The note that's in the way may be one that the roll doesn't show.
@@ -123,12 +130,17 @@ pub fn slide_tempo(tempo: Tempo) {
 
 pub fn undo_change() {
   var restored = copy @draft
-  if @history.undo(edit restored) { show(restored) }
+  if @history.undo(edit restored) { restore(restored) }
 }
 
 pub fn redo_change() {
   var restored = copy @draft
-  if @history.redo(edit restored) { show(restored) }
+  if @history.redo(edit restored) { restore(restored) }
+}
+
+fn restore(restored: Draft) {
+  count_if_transposed(restored.song)
+  show(restored)
 }
 
 fn show(shown: Draft) {
@@ -183,6 +195,8 @@ fn change_shelf(make_change: pure fn(edit Shelf)) {
 fn follow_other_tab() {
   @history.clear()
   @is_sliding = false
-  @song = @shelf.current.song() else return
+  followed = @shelf.current.song() else return
+  count_if_transposed(followed)
+  @song = followed
   @tune_id = @shelf.current.id
 }

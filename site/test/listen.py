@@ -195,6 +195,24 @@ def a_held_note_ends_with_a_loop_that_is_shortened():
     assert held > 0.05 and rest < 0.01 and again > 0.05, (held, rest, again)
 
 
+def a_held_note_and_its_chord_go_on_in_the_new_key():
+    # Each eighth lasts 0.6 seconds. The G over C major is an A flat over D flat from the second.
+    sound, _ = record("1.50.held.0.0-0.G4-8", 3, [(0, "Play"), (0.2, "Transpose up")])
+    old, new = [48, 55, 64, 67], [49, 53, 56, 61, 68]
+    before, after = (strengths(between(sound, at, at + 0.4), old + new) for at in (0.1, 1.8))
+    assert all(before[pitch] > 0.03 and after[pitch] < 0.01 for pitch in old), (before, after)
+    assert all(before[pitch] < 0.01 and after[pitch] > 0.02 for pitch in new), (before, after)
+
+
+def stop_ends_the_old_key_as_well_as_the_new():
+    # The new key is due at 1.2 seconds, and has been handed over when Stop is pressed.
+    presses = [(0, "Play"), (0.8, "Transpose up"), (1.1, "Stop")]
+    transposed, _ = record("1.50.held.0.0-0.G4-8", 2, presses)
+    untouched, _ = record("1.50.held.0.0-0.G4-8", 2, [presses[0], presses[2]])
+    difference = max(abs(a - b) for a, b in zip(transposed, untouched))
+    assert difference < 0.002, difference
+
+
 for check in [
     every_pitch_of_the_roll_sounds_in_tune,
     notes_start_and_end_on_time,
@@ -204,6 +222,8 @@ for check in [
     the_busiest_sound_is_clean_and_stop_ends_it,
     a_held_note_ends_when_its_tune_is_closed,
     a_held_note_ends_with_a_loop_that_is_shortened,
+    a_held_note_and_its_chord_go_on_in_the_new_key,
+    stop_ends_the_old_key_as_well_as_the_new,
 ]:
     check()
     print("ok:", check.__name__.replace("_", " "))
