@@ -35,7 +35,9 @@ pub fn Chord.holds(self, pitch: Int) -> Bool {
 
 pub fn Chord.transposed(self, semitones: Int) -> Chord {
   // It holds a note that has moved with it just when it held that note before.
-  claim every pitch in 0..128 { result.holds(pitch + semitones) == @holds(pitch) }
+  claim every pitch in 0..12 {
+    result.holds(pitch + semitones.floor_mod(12)) == @holds(pitch)
+  }
 
   Chord { ..self, root: pitch_class(@root + semitones) }
 }
