@@ -11,11 +11,11 @@ import math
 import os
 import pathlib
 import queue
-import shutil
 import signal
-import subprocess
 import tempfile
 import threading
+
+from chromium import start_chromium
 
 RATE = 44100
 SITE = pathlib.Path(os.environ["SITE"])
@@ -23,18 +23,6 @@ RECORDER = pathlib.Path(__file__).with_name("record.js").read_text()
 
 # The player starts the loop this many seconds after Play is pressed.
 LEAD_IN = 0.03
-
-
-def start_chromium(address, profile):
-    names = [os.environ.get("CHROME_PATH", ""), "chromium", "chromium-browser", "google-chrome"]
-    program = next(filter(None, map(shutil.which, names)), None)
-    assert program, "Chromium isn't on the PATH"
-    flags = ["--headless", "--no-first-run", "--disable-background-networking", "--disable-gpu",
-             "--disable-background-timer-throttling", f"--user-data-dir={profile}"]
-    if os.environ.get("STET_NO_BROWSER_SANDBOX") == "1":
-        flags.append("--no-sandbox")
-    return subprocess.Popen([program, *flags, address], start_new_session=True,
-                            stdout=subprocess.DEVNULL, stderr=subprocess.DEVNULL)
 
 
 def record(tune, seconds, presses=((0, "Play"),)):
@@ -68,7 +56,7 @@ def record(tune, seconds, presses=((0, "Play"),)):
     with (http.server.ThreadingHTTPServer(("127.0.0.1", 0), Handler) as server,
           tempfile.TemporaryDirectory(ignore_cleanup_errors=True) as profile):
         threading.Thread(target=server.serve_forever, daemon=True).start()
-        browser = start_chromium(f"http://127.0.0.1:{server.server_port}/?tune={tune}", profile)
+        browser = start_chromium(profile, f"http://127.0.0.1:{server.server_port}/?tune={tune}")
         try:
             path, body = posts.get(timeout=120)
         finally:
