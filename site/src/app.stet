@@ -7,6 +7,7 @@ import ./links
 import ./player
 import ./scrolling
 import ./sound/speaker { BrowserSpeaker, Speaker }
+import ./strays
 import ./studio
 import ./views/inspector { Inspector }
 import ./views/lanes { Lanes }

@@ -6,12 +6,14 @@ from chromium import run_checks, wait_until
 
 A3, G4, E5 = 57, 67, 76
 
-# Notes whether each touch lands while something is still scrolling.
+# Notes whether each press lands while something is still moving.
 WATCH_GLIDES = """
-    window.isGliding = false
-    document.addEventListener("scroll", () => isGliding = true, true)
-    document.addEventListener("scrollend", () => isGliding = false, true)
-    addEventListener("pointerdown", () => window.landedInGlide = isGliding, true)
+    window.movedAt = null
+    document.addEventListener("scroll", event => movedAt = event.timeStamp, true)
+    document.addEventListener("scrollend", () => movedAt = null, true)
+    addEventListener("pointerdown", event => {
+        window.landedInGlide = movedAt !== null && event.timeStamp < movedAt + 100
+    }, true)
 """
 
 
@@ -46,7 +48,7 @@ def drag(tab, start, step):
 
 def come_to_rest(tab):
     tab.draw()
-    wait_until(lambda: not tab.run("isGliding"), "the scroll has ended")
+    wait_until(lambda: tab.run("movedAt") is None, "the scroll has ended")
 
 
 def stop_a_glide(browser, flick, stop, tune=None, slowdown=1):
@@ -97,6 +99,41 @@ def whatever_a_finger_does_after_it_stops_a_scroll_the_song_stays(browser):
     assert not altered, f"{len(altered)} touches altered the song: {altered}"
 
 
+def a_page_that_is_too_busy_to_see_the_glide_writes_no_note(browser):
+    with browser.visitor() as visitor:
+        tab = open_phone(visitor, ONE_LONG_NOTE)
+        y = row(tab, E5)
+        tab.draw()
+        tab.send("Runtime.evaluate", expression="for (end = Date.now() + 1000; Date.now() < end;);")
+
+        # DevTools can't flick a busy page. This is all that the page would have heard of it.
+        tab.touch("touchStart", (350, y))
+        tab.touch("touchCancel")
+        tab.tap_at((200, y))
+        tab.draw()
+        assert tab.song() == ONE_LONG_NOTE, tab.song()
+
+
+def a_click_writes_a_note_only_once_the_wheel_has_stopped(browser):
+    for _ in range(10):
+        with browser.visitor() as visitor:
+            tab = visitor.open(f"/?tune={ONE_LONG_NOTE}", size=(500, 800))
+            tab.run(WATCH_GLIDES)
+            point = (200, row(tab, E5))
+            wheel = tab.send("Input.synthesizeScrollGesture", x=point[0], y=point[1],
+                             xDistance=-300, speed=300, gestureSourceType="mouse")
+            wait_until(lambda: tab.run("score.scrollLeft") > 50, "the score moves")
+            tab.click_at(point)
+            browser.answer(wheel)
+            come_to_rest(tab)
+            if tab.run("landedInGlide"):
+                assert tab.song() == ONE_LONG_NOTE, tab.song()
+                tab.click_at(point)
+                assert "E5" in tab.song()
+                return
+    raise AssertionError("no click landed in a scroll")
+
+
 def once_the_roll_is_at_rest_taps_and_drags_edit_it(browser):
     with browser.visitor() as visitor:
         tab = open_phone(visitor, "8.100.held...C4-2")
@@ -117,5 +154,7 @@ def once_the_roll_is_at_rest_taps_and_drags_edit_it(browser):
 run_checks(
     a_touch_that_stops_the_roll_writes_no_note,
     whatever_a_finger_does_after_it_stops_a_scroll_the_song_stays,
+    a_page_that_is_too_busy_to_see_the_glide_writes_no_note,
+    a_click_writes_a_note_only_once_the_wheel_has_stopped,
     once_the_roll_is_at_rest_taps_and_drags_edit_it,
 )
