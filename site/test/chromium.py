@@ -27,9 +27,15 @@ def start_chromium(profile, *arguments, **options):
 
 def wait_until(condition, what):
     deadline = time.monotonic() + 60
-    while not condition():
+    while not (found := condition()):
         assert time.monotonic() < deadline, f"gave up waiting until {what}"
         time.sleep(0.02)
+    return found
+
+
+def find(selector, label):
+    return f"""[...document.querySelectorAll({selector!r})]
+        .find(it => [null, it.ariaLabel, it.textContent.trim()].includes({json.dumps(label)}))"""
 
 
 class Browser:
@@ -109,6 +115,9 @@ class Tab:
     def draw(self):
         self.run("new Promise(done => requestAnimationFrame(() => requestAnimationFrame(done)))")
 
+    def finish_animations(self):
+        self.run("document.getAnimations().forEach(it => it.finish())")
+
     def wait_for_page(self):
         # The page takes a tune out of its address once it has opened it.
         is_ready = "!window.isLeaving && !location.search && !!document.querySelector('#roll')"
@@ -124,38 +133,41 @@ class Tab:
 
     def box(self, selector, label=None):
         """Where the first match is in the window, or the first that has this label."""
-        box = self.run(f"""[...document.querySelectorAll({selector!r})]
-            .find(it => [null, it.ariaLabel, it.textContent.trim()].includes({json.dumps(label)}))
-            ?.getBoundingClientRect().toJSON()""")
-        assert box, f"there's no {label or selector}"
-        return box
+        script = f"{find(selector, label)}?.getBoundingClientRect().toJSON()"
+        return wait_until(lambda: self.run(script), f"there's a {label or selector}")
 
     def middle(self, selector, label=None):
         box = self.box(selector, label)
         return box["x"] + box["width"] / 2, box["y"] + box["height"] / 2
 
-    def click_at(self, point, count=1):
+    def click_at(self, point, count=1, **params):
         for kind in ["mouseMoved", "mousePressed", "mouseReleased"]:
             button = {} if kind == "mouseMoved" else {"button": "left", "clickCount": count}
-            self.call("Input.dispatchMouseEvent", type=kind, x=point[0], y=point[1], **button)
+            self.call("Input.dispatchMouseEvent", type=kind, x=point[0], y=point[1], **button,
+                      **params)
 
     def touch(self, kind, point=None, **params):
         """Doesn't wait for the page, as a finger wouldn't."""
         points = [{"x": point[0], "y": point[1]}] if point else []
         return self.send("Input.dispatchTouchEvent", type=kind, touchPoints=points, **params)
 
-    def tap_at(self, point, seconds=0.05):
-        self.touch("touchStart", point)
+    def tap_at(self, point, seconds=0.05, began=None):
+        began = began or time.time()
+        self.touch("touchStart", point, timestamp=began)
         time.sleep(seconds)
-        self.browser.answer(self.touch("touchEnd"))
+        self.browser.answer(self.touch("touchEnd", timestamp=began + seconds))
+
+    def enter(self):
+        for kind in ["keyDown", "keyUp"]:
+            self.call("Input.dispatchKeyEvent", type=kind, key="Enter", text="\r",
+                      windowsVirtualKeyCode=13)
 
     def press(self, *labels):
-        """Presses these buttons in turn, without the pointer."""
+        """Presses these buttons in turn, by keyboard."""
         for label in labels:
             self.box("button", label)
-            self.run(f"""[...document.querySelectorAll("button")]
-                .find(it => [it.ariaLabel, it.textContent.trim()].includes({json.dumps(label)}))
-                .click()""")
+            self.run(f"{find('button', label)}.focus()")
+            self.enter()
             self.draw()
 
     def song(self):

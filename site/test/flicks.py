@@ -1,5 +1,5 @@
 #!/usr/bin/env python3
-"""Flicks and clicks the built page in real time, to see that a stray press edits nothing."""
+"""Scrolls the built page in real time, to see that a press which stops it edits nothing."""
 import time
 
 from chromium import run_checks, wait_until
