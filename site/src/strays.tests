@@ -17,8 +17,10 @@ test "a double click in the Tunes menu opens the tune as it is, and a click then
   tab.double_click(role(:menuitem, "Row Your Boat"))
   expect heading(tab) == "Row Your Boat"
   expect link_of(tab).contains("...C4-3_C4-3_C4-2_D4-1_E4-3_E4-2_")
-  click_roll(tab, 0.5, 69)
-  expect link_of(tab).contains("...A4-2_C4-1_C4-3_")
+
+  // This is halfway along, at the start of bar 5.
+  click_roll(tab, 16.2, 69)
+  expect link_of(tab).contains("_G4-6_A4-1_C5-1_C5-1_")
 }
 
 test "a double click on Cancel or Save, when naming a tune, leaves its notes" {
