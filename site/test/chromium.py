@@ -164,6 +164,7 @@ class Tab:
 
     def press(self, *labels):
         """Presses these buttons in turn, by keyboard."""
+        self.call("Page.bringToFront")
         for label in labels:
             self.box("button", label)
             self.run(f"{find('button', label)}.focus()")
