@@ -1,0 +1,67 @@
+// Two tabs that save at the same moment. Each is given a browser of its own, so that it can't see
+// what the other writes, and then the writes are put together.
+import test_tabs { BrowserTab, css, open_blank_tab }
+import ./page_helpers { choose, my_lines, rename }
+
+with test_tabs
+
+fn link(letter: Str) -> Text { "/?tune=1.100.held...{letter}4-2" }
+
+fn everything_stored(tab: BrowserTab) -> Map<Text, Text?> {
+  Map.of(tab.stored_keys(:local), key => (key, tab.stored(:local, key)))
+}
+
+// A and B have lines, and C is open.
+fn open_twins() -> (BrowserTab, BrowserTab) {
+  (first, second) = (open_blank_tab(browser: "first"), open_blank_tab(browser: "second"))
+  for letter in ["A", "B", "C"] { first.visit(link(letter)) }
+  for key, text in everything_stored(first) { second.store(:local, key, text) }
+  second.visit("/")
+  (first, second)
+}
+
+type Deed = open_link | edit_open_tune | name_open_tune | delete_line
+
+// The first tab has D's link and deletes A, and the second has E's and deletes B.
+fn perform(tab: BrowserTab, deed: Deed, linked: Str, deleted: Str, edit lines: List<Text>) {
+  match deed {
+    :open_link => {
+      tab.visit(link(linked))
+      lines.push("{linked} · 1 bar")
+    }
+    :edit_open_tune => {
+      tab.click("Add a bar")
+      lines[0] = "C · 2 bars"
+    }
+    :name_open_tune => {
+      rename(tab, "Named")
+      lines[0] = "Named"
+    }
+    :delete_line => {
+      choose(tab, "Delete {deleted} · 1 bar")
+      tab.click("Delete")
+      lines.retain(line => not line.starts_with(deleted))
+    }
+  }
+}
+
+test "when two tabs save at once, what each of them did is kept, even if the first then closes" {
+  set_time_limit(240s)
+  overwritten = each(Deed.all)
+  (last, is_heard) = each((Deed.open_link, true), (Deed.delete_line, false))
+  (first, second) = open_twins()
+  before = everything_stored(second)
+  var lines: List<Text> = ["C · 1 bar", "B · 1 bar", "A · 1 bar"]
+  perform(first, overwritten, "D", "A", edit lines)
+  perform(second, last, "E", "B", edit lines)
+
+  // The second tab's writes arrive last.
+  for key in Set.of(before.keys() + second.stored_keys(:local)) {
+    text = second.stored(:local, key)
+    if text != (before.get(key) else none) { first.store(:local, key, text, is_heard: is_heard) }
+  }
+
+  if not is_heard { first.reload() }
+  choose(first, "Ode to Joy")
+  expect my_lines(first).sorted() == lines.sorted()
+}
