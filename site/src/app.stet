@@ -21,6 +21,7 @@ with Speaker = BrowserSpeaker {}
 claim before studio.delete(_) { dialog.confirm returned true }
 
 task start {
+  studio.recover_lost_saves()
   studio.set_aside_unreadable()
   studio.bring_back_readable()
   links.open_linked_song()

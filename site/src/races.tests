@@ -1,7 +1,9 @@
 // Two tabs that save at the same moment. Each is given a browser of its own, so that it can't see
 // what the other writes, and then the writes are put together.
-import test_tabs { BrowserTab, css, open_blank_tab }
+import json
+import test_tabs { BrowserTab, open_blank_tab }
 import ./page_helpers { choose, my_lines, rename }
+import ./saved_shelf { SavedShelf }
 
 with test_tabs
 
@@ -64,4 +66,33 @@ test "when two tabs save at once, what each of them did is kept, even if the fir
   if not is_heard { first.reload() }
   choose(first, "Ode to Joy")
   expect my_lines(first).sorted() == lines.sorted()
+}
+
+test "a tab that overwrote another's link takes it in when its backup arrives" {
+  set_time_limit(120s)
+  (first, second) = open_twins()
+  first.visit(link("D"))
+  second.visit(link("E"))
+  for key, text in everything_stored(first) {
+    if second.stored(:local, key) is none { second.store(:local, key, text) }
+  }
+
+  expect my_lines(second).map(line => line.first_bytes(1)).join("") == "DCBA"
+}
+
+test "no backup undoes what a tab that runs an earlier version has changed or deleted" {
+  set_time_limit(120s)
+  tab = open_blank_tab()
+  for letter in ["A", "B", "C"] { tab.visit(link(letter)) }
+
+  // It has deleted A, and added a bar to B.
+  var saved = json.decode<SavedShelf>(tab.stored(:local, "songs") else "")
+  saved.earlier = ["2.100.held...B4-2"]
+  saved.tags.truncate(2)
+  saved.revisions = none
+  tab.store(:local, "songs", json.encode(saved), is_heard: each(true, false))
+  choose(tab, "Ode to Joy")
+  tab.reload()
+  expect my_lines(tab) == ["C · 1 bar", "B · 2 bars"]
+  expect not everything_stored(tab).any((_, text) => (text else "").contains("held...A4-2"))
 }

@@ -5,11 +5,15 @@ import ./shelf { Shelf, Tune, TuneId }
 // The page's first version saved just `current` and `earlier`, and a tab that still runs it drops
 // any other field. So every song's code stays in those two. `tags` has the rest of each tune, in
 // the same order.
+//
+// `revisions` says which backup of each tune this shelf has taken in (see backups.stet). It's none
+// if an earlier version saved the shelf.
 pub data SavedShelf {
   current: Text = "",
   earlier: List<Text> = [],
   tags: List<Tag> = [],
   has_line: Bool = false,
+  revisions: Map<TuneId, Int>? = none,
 }
 
 pub SavedShelf is Json
@@ -22,8 +26,8 @@ pub fn read_shelf(text: Str) -> SavedShelf? {
   json.try_decode<SavedShelf>(text) else SavedShelf { current: text }
 }
 
-pub fn pack(shelf: Shelf) -> SavedShelf {
-  var saved = SavedShelf { current: shelf.current.code, has_line: shelf.has_line }
+pub fn pack(shelf: Shelf, revisions: Map<TuneId, Int>) -> SavedShelf {
+  var saved = SavedShelf { current: shelf.current.code, has_line: shelf.has_line, revisions }
   for place, tune in shelf.tunes() {
     if place > 0 { saved.earlier.push(tune.code) }
     saved.tags.push(Tag { id: tune.id, name: tune.name, is_set_aside: place > shelf.earlier.size })
@@ -48,6 +52,8 @@ pub fn SavedShelf.unpack(self) -> Shelf {
 
   shelf
 }
+
+pub fn SavedShelf.set_aside_count(self) -> Int { @tags.count(tag => tag.is_set_aside) }
 
 fn SavedShelf.tag(self, place: Int) -> Tag { @tags.get(place) else Tag { id: "{place}" } }
 

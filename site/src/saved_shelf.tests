@@ -1,5 +1,5 @@
 test "a shelf reads back as it was written" (shelf: Shelf) {
-  expect json.decode<SavedShelf>(json.encode(pack(shelf))).unpack() == shelf
+  expect json.decode<SavedShelf>(json.encode(pack(shelf, Map()))).unpack() == shelf
 }
 
 test "each line that the first version saved is a tune of its own, even if it's open" {
@@ -14,7 +14,7 @@ test "each line that the first version saved is a tune of its own, even if it's 
 test "the first version, which drops the fields that it doesn't know, keeps every song" (
   shelf: Shelf,
 ) {
-  saved = pack(shelf)
+  saved = pack(shelf, Map())
   after = SavedShelf { current: saved.current, earlier: saved.earlier }.unpack()
   expect after.current.code == shelf.current.code
   codes = after.lines().map(line => line.code)

@@ -158,6 +158,33 @@ pub fn Shelf.delete(edit self, id: TuneId) {
   @earlier.retain(tune => tune.id != id)
 }
 
+// Puts back a state of a tune that was saved, and then overwritten by another tab.
+pub fn Shelf.put_back(edit self, tune: Tune) {
+  // The same tune stays open, and this one is there just once, in this state.
+  claim @current.id == old @current.id
+  claim if tune.id == @current.id {
+    @current == tune and @earlier == old @earlier
+  } else {
+    @current == old @current
+      and @earlier == [tune] + (old @earlier).filter(other => other.id != tune.id)
+  }
+
+  claim @has_line == (old @has_line or (tune.id == @current.id and tune.name != ""))
+
+  // Text that can't be read is never overwritten or dropped.
+  claim every other in old @tunes() { not other.is_unreadable() or @tunes().has(other) }
+
+  if tune.id == @current.id {
+    if @current.is_unreadable() { @set_aside.push(@current) }
+    @current = tune
+    if not tune.name.is_empty() { @has_line = true }
+  } else {
+    @set_aside += @earlier.filter(other => other.id == tune.id and other.is_unreadable())
+    @earlier.retain(other => other.id != tune.id)
+    @earlier.insert(0, tune)
+  }
+}
+
 // A tune that has no name is known by its first notes, or failing those its pins.
 pub fn describe(song: Song) -> Text {
   key = song.key()

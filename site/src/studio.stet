@@ -3,6 +3,8 @@ import page
 import storage
 import extra/undo { History }
 import widgets/toasts
+import ./backup_store
+import ./backups
 import ./drafts { Draft, without_tune }
 import ./harmony/bill { Setting }
 import ./harmony/cost { Taste }
@@ -11,12 +13,16 @@ import ./harmony/preferences { Style }
 import ./music/chord { Chord }
 import ./music/melody { max_bars }
 import ./music/meter { Meter }
-import ./saved_shelf { SavedShelf, pack, read_shelf }
+import ./saved_shelf { SavedShelf, read_shelf }
 import ./shelf { Name, Shelf, TuneId }
 import ./song { HalfBarIndex, Song, Tempo }
 
+const shelf_key = "songs"
+
 live saved =
-  storage.slot("songs", SavedShelf {}, from_text: read_shelf, on.outside_change: follow_other_tab())
+  storage.slot(shelf_key, SavedShelf {}, from_text: read_shelf, on.outside_change: hear_other_tab())
+
+live other_backups = storage.watch(backup_store.prefix, on.outside_change: recover_lost_saves())
 
 pub live shelf = @saved.value.unpack()
 
@@ -175,20 +181,42 @@ pub fn bring_back_readable() {
   }
 }
 
-// A tune is set aside just once, so that's when the person is told.
 fn change_shelf(make_change: pure fn(edit Shelf)) {
-  found_unreadable = @saved.change(it => {
-    var changed = it.unpack()
-    known = changed.set_aside.size
-    make_change(edit changed)
-    it = pack(changed)
-    changed.set_aside.size > known
+  // An earlier version keeps no backups, so any from before its last save are out of date.
+  stored = read_shelf(Storage.get(:local, shelf_key) else "")
+  if stored?.revisions is none { backup_store.clear() }
+
+  // The shelf is written first, so that a tab which sees a backup has seen this version's shelf.
+  made = save(it => backups.revise(edit it, make_change))
+  if not @saved.has_failed { backup_store.write(made) }
+}
+
+// Makes up for any save, by any tab, that another has overwritten.
+pub fn recover_lost_saves() {
+  found = backup_store.read()
+  if not found.any(backup => backup.is_missing_from(@saved.value)) { return }
+  save(it => backups.recover(edit it, found))
+  follow_other_tab()
+}
+
+// A tune is set aside just once, so that's when the person is told.
+fn save<R: Owned>(make_change: pure fn(edit SavedShelf) -> R) -> R {
+  (outcome, found_unreadable) = @saved.change(it => {
+    known = it.set_aside_count()
+    (make_change(edit it), it.set_aside_count() > known)
   })
 
   if found_unreadable {
     notice = "A saved tune couldn't be read. Its text is still kept in this browser."
     toasts.show(notice, kind: :warning, duration: 0s)
   }
+
+  outcome
+}
+
+fn hear_other_tab() {
+  follow_other_tab()
+  recover_lost_saves()
 }
 
 // Undo would now erase the other tab's work, so the history is dropped.

@@ -245,8 +245,9 @@ test "deleting a tune asks first, and leaves the others" {
   delete(tab, label_a)
   tab.reload()
   expect heading(tab) == "Ode to Joy" and my_lines(tab) == [label_b]
-  expect tab.stored_keys(:local) == ["songs"]
-  expect not saved_text(tab).contains("C4-2_D4-2_E4-2")
+  keys = tab.stored_keys(:local)
+  expect keys.filter(key => not key.starts_with("tune/")) == ["songs"]
+  expect not keys.any(key => (tab.stored(:local, key) else "").contains("C4-2_D4-2_E4-2"))
   choose(tab, label_b)
   expect link_of(tab) == tune_b
 }
