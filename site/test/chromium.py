@@ -1,5 +1,6 @@
 """Drives the built page in Chromium through DevTools, for what a page test can't do: real flicks,
 timed clicks, tabs that run side by side, and forced colors."""
+import base64
 import contextlib
 import fcntl
 import http.server
@@ -55,7 +56,7 @@ class Browser:
 
     def answer(self, number):
         while number not in self.answers:
-            more = self.replies.read1()
+            more = self.replies.read1(1 << 20)
             assert more, "Chromium has gone"
             *messages, self.unread = (self.unread + more).split(b"\0")
             self.answers |= {it["id"]: it for it in map(json.loads, messages) if "id" in it}
@@ -136,9 +137,30 @@ class Tab:
         script = f"{find(selector, label)}?.getBoundingClientRect().toJSON()"
         return wait_until(lambda: self.run(script), f"there's a {label or selector}")
 
+    def boxes(self, selector):
+        return self.run(f"""[...document.querySelectorAll({selector!r})]
+            .map(it => it.getBoundingClientRect().toJSON())""")
+
     def middle(self, selector, label=None):
         box = self.box(selector, label)
         return box["x"] + box["width"] / 2, box["y"] + box["height"] / 2
+
+    def picture(self):
+        """Returns a function that gives the color at a point of the window, as it is now."""
+        png = self.call("Page.captureScreenshot")["data"]
+        width, encoded = self.run(f"""(async () => {{
+            const image = await createImageBitmap(new Blob([Uint8Array.fromBase64("{png}")]))
+            const pen = new OffscreenCanvas(image.width, image.height).getContext("2d")
+            pen.drawImage(image, 0, 0)
+            const pixels = pen.getImageData(0, 0, image.width, image.height).data
+            return [image.width, new Uint8Array(pixels.buffer).toBase64()]
+        }})()""")
+        pixels = base64.b64decode(encoded)
+
+        def color_at(x, y):
+            start = 4 * (int(y) * width + int(x))
+            return tuple(pixels[start:start + 3])
+        return color_at
 
     def click_at(self, point, count=1, **params):
         for kind in ["mouseMoved", "mousePressed", "mouseReleased"]:
