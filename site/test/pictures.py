@@ -45,6 +45,61 @@ def the_b_in_the_chord_looks_unlike_the_a_outside_it(browser):
                 assert contrast(fill(picture, b), fill(picture, a)) >= 3, scheme
 
 
+def legend(tab, picture):
+    """The colors of its boxes for notes in the chord, and outside it."""
+    return [picture(box["left"] + 9, box["top"] + box["height"] / 2) for box in tab.boxes(".swatch")]
+
+
+def every_note_looks_like_its_own_box_in_the_legend_and_its_name_shows(browser):
+    faults = set()
+    for scheme, forced in [("light", "active"), ("dark", "active"), ("dark", "none")]:
+        with browser.visitor() as visitor:
+            tab = open_ode(visitor, scheme, forced)
+            for version in ["Wistful", "Adventurous", "Plain"]:
+                tab.press(version)
+                tab.finish_animations()
+                picture = tab.picture()
+                inside, outside = legend(tab, picture)
+                if contrast(inside, outside) < 3:
+                    faults.add((scheme, forced, "legend"))
+                for marks in [".note", ".tone:is(.bill *, .alternatives tr:nth-child(-n+6) *)"]:
+                    for kind, expected in [(".belongs", inside), (":not(.belongs)", outside)]:
+                        assert tab.boxes(marks + kind), marks + kind
+                        for box in tab.boxes(marks + kind):
+                            paper = fill(picture, box)
+                            ink = max(contrast(paper, it) for it in colors_in(picture, box))
+                            if contrast(paper, expected) > 1.3 or ink < 4.5:
+                                faults.add((scheme, forced, marks + kind))
+    assert not faults, sorted(faults)
+
+
+def every_row_and_bar_line_shows_in_forced_colors(browser):
+    for scheme in ["light", "dark"]:
+        with browser.visitor() as visitor:
+            tab = open_ode(visitor, scheme)
+            tab.press("Write your own")
+            tab.finish_animations()
+            picture, roll = tab.picture(), tab.box("#roll")
+            height = roll["height"] / 27
+
+            # This is near the right edge, clear of the invitation and of the steps' lines.
+            x = roll["right"] - 5
+            for row in range(1, 27):
+                edge = roll["top"] + row * height
+                paper = picture(x, edge - height / 2)
+                line = max(contrast(paper, picture(x, edge + offset)) for offset in (-1, 0))
+                assert line >= 1.5, f"{scheme}: there's no line above row {row}"
+
+            y = roll["top"] + 1.5 * height
+            for bar in range(1, 4):
+                edge = roll["left"] + bar * roll["width"] / 4
+                paper = picture(edge + 5, y)
+                line = max(contrast(paper, picture(edge + offset, y)) for offset in (-1, 0, 1))
+                assert line >= 4.5, f"{scheme}: there's no line after bar {bar}"
+
+
 run_checks(
     the_b_in_the_chord_looks_unlike_the_a_outside_it,
+    every_note_looks_like_its_own_box_in_the_legend_and_its_name_shows,
+    every_row_and_bar_line_shows_in_forced_colors,
 )
