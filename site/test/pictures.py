@@ -98,8 +98,19 @@ def every_row_and_bar_line_shows_in_forced_colors(browser):
                 assert line >= 4.5, f"{scheme}: there's no line after bar {bar}"
 
 
+def a_chord_can_be_read_in_forced_colors_while_it_is_selected_and_afterward(browser):
+    for scheme in ["light", "dark"]:
+        with browser.visitor() as visitor:
+            tab = open_ode(visitor, scheme)
+            picture = tab.picture()
+            for box in tab.boxes(".chosen .symbol"):
+                colors = sorted(colors_in(picture, box), key=luminance)
+                assert contrast(colors[0], colors[-1]) >= 7, scheme
+
+
 run_checks(
     the_b_in_the_chord_looks_unlike_the_a_outside_it,
     every_note_looks_like_its_own_box_in_the_legend_and_its_name_shows,
     every_row_and_bar_line_shows_in_forced_colors,
+    a_chord_can_be_read_in_forced_colors_while_it_is_selected_and_afterward,
 )

@@ -100,3 +100,9 @@
   background: #fff;
   fill: currentColor;
 }
+
+/* The look would leave the selected chord in its usual colors, where a forced name can't be read. */
+@media (forced-colors: active) {
+  .chord { forced-color-adjust: auto }
+  .chord[aria-current="true"] { border: 3px solid }
+}

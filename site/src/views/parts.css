@@ -13,3 +13,6 @@
   text-align: center;
 }
 .tone.belongs { border-color: var(--tint); background: var(--tint); color: var(--ink) }
+@media (forced-colors: active) {
+  .tone.belongs { forced-color-adjust: none; border-color: CanvasText; background: CanvasText; color: Canvas }
+}

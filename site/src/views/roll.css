@@ -113,3 +113,13 @@
 
 .note.sounding { box-shadow: 0 0 14px 2px var(--tint); filter: brightness(1.25) }
 .note.aimed { box-shadow: 0 -1px #fff, 0 1px #fff; filter: brightness(1.15) }
+
+/* Forced colors take away backgrounds, so what they showed is drawn in the person's own two colors. */
+@media (forced-colors: active) {
+  .roll::after, .pulse, .note.belongs { forced-color-adjust: none }
+  .roll { --faint: color-mix(in srgb, CanvasText 35%, Canvas) }
+  .roll::after { background: linear-gradient(0deg, var(--faint) 1px, transparent 0) 0 0 / 100% var(--row-height) }
+  .pulse { background: var(--faint) }
+  .bar-line { z-index: 1; background: CanvasText }
+  .note.belongs { border-color: Canvas; background: CanvasText; color: Canvas }
+}

@@ -39,3 +39,6 @@
   border-radius: 3px;
 }
 .swatch.filled::before { border-color: var(--tint); background: var(--tint) }
+@media (forced-colors: active) {
+  .swatch.filled::before { forced-color-adjust: none; border-color: CanvasText; background: CanvasText }
+}
