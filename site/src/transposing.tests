@@ -158,3 +158,29 @@ test "the tools take no more rows on a laptop than they did, and a button stays 
     expect tab.bounding_box(css(".panel > .toolbar")).height < 40.0 * F64(rows) + 20.0
   }
 }
+
+test "in G♯ minor, chords and notes are named for the key's own rows" {
+  set_time_limit(120s)
+  tab = open_tab("/")
+  choose(tab, "Korobeiniki")
+  tab.click("Transpose down")
+  expect shown_key(tab) == "G♯ minor (estimated)" and costs(tab) == "105 119 203"
+  expect chart(tab, "plain").starts_with("G♯m C♯m G♯m G♯m D♯ D♯7 ")
+  expect tab.texts(css(".note"))[12..16] == ["A♯", "B", "C♯", "D♯"]
+  select_chord(tab, "plain", 6)
+  expect tab.is_visible("D♯ dominant seventh: D♯ F♯♯ A♯ C♯")
+  select_chord(tab, "adventurous", 3)
+  expect tab.is_visible("A♯ dominant seventh: A♯ C♯♯ E♯ G♯")
+}
+
+test "in D♭ major, iv is G♭m" {
+  set_time_limit(120s)
+  tab = open_tab("/")
+  choose(tab, "Row Your Boat")
+  tab.click("Transpose up")
+  expect shown_key(tab) == "D♭ major (estimated)" and costs(tab) == "67 67 141"
+  select_chord(tab, "wistful", 16)
+  expect read_all(tab, ".name .symbol, .name small") == "G♭m iv"
+  expect tab.is_visible("G♭ minor: G♭ B♭♭ D♭") and read_all(tab, ".bill .belongs") == "D♭"
+  expect read_all(tab, ".note").ends_with(" D♭")
+}
