@@ -17,6 +17,11 @@ fn accidentals(fifths: Int) -> Text {
   if sharps < 0 { "♭".repeat(-sharps) } else { "♯".repeat(sharps) }
 }
 
+// How many letters there are up to a name, so from C it's 2 to any kind of E. A fifth is four.
+spec fn letters_between(from: NoteName, to: NoteName) -> Int {
+  (4 * (to.fifths - from.fifths)).floor_mod(7)
+}
+
 // Names beyond these two need a double flat or a double sharp.
 const f_flat = -8
 const b_sharp = 12
@@ -37,6 +42,16 @@ pub fn key_name(key: Key) -> Text { "{tonic_name(key).text()} {key.mode.name}" }
 
 pub fn name_in_key(key: Key, pitch: Int) -> NoteName {
   claim result.pitch_class() == pitch_class(pitch)
+
+  // The scale has each letter once, in order from the tonic's.
+  claim every letters, degree in key.mode.scale {
+    key.degree(pitch) != degree or letters_between(tonic_name(key), result) == letters
+  }
+
+  // In a minor key, the note above the tonic is a lowered second, and not a raised tonic.
+  claim if key.mode is :minor and key.degree(pitch) == 1 {
+    letters_between(tonic_name(key), result) == 1
+  }
 
   name_from((tonic_name(key).fifths - 4).clamp(f_flat, b_sharp - 11), pitch_class(pitch))
 }
@@ -69,6 +84,14 @@ fn root_name(key: Key, chord: Chord) -> NoteName {
 // The names of the chord's notes, from the root up.
 pub fn tone_names(key: Key, chord: Chord) -> List<NoteName> {
   claim result.map(name => name.pitch_class()) == chord.tones()
+
+  // A root that's in the scale is named as its row is labeled.
+  claim if key.has_pitch(chord.root) { result[0] == name_in_key(key, chord.root) }
+
+  // Every note is spelled from the root, as its third, fourth, fifth, sixth or seventh.
+  claim every i, interval in chord.quality.intervals {
+    letters_between(result[0], result[i]) == [0, 1, 1, 2, 2, 3, 4, 4, 5, 5, 6, 6][interval]
+  }
 
   flattest = root_name(key, chord).fifths - reach_below_root
   chord.tones().map(tone => name_from(flattest, tone))
@@ -108,6 +131,9 @@ pub fn note_over_chord(key: Key, chord: Chord, pitch: Int) -> NoteOverChord {
   // The name never misleads: it's the pitch that sounds, and it belongs just when that pitch does.
   claim result.name.pitch_class() == pitch_class(pitch)
   claim result.belongs == chord.holds(pitch)
+
+  // Outside the chord, it has the key's name for it.
+  claim result.belongs or result.name == name_in_key(key, pitch)
 
   match tone_names(key, chord).first_where(name => name.pitch_class() == pitch_class(pitch)) {
     some(name) => NoteOverChord { name, belongs: true }
