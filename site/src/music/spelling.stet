@@ -1,6 +1,6 @@
 // What notes, chords and keys are called.
-import ./chord { Chord, PitchClass, Quality, pitch_class }
-import ./key { Key, Mode }
+import ./chord { Chord, PitchClass, Quality, all_chords, pitch_class }
+import ./key { Key, Mode, all_keys }
 
 // A name is a place on the line of fifths, where F is -1, C is 0 and G is 1. That tells G♯, at 8,
 // from A♭, at -4.
@@ -21,6 +21,9 @@ fn accidentals(fifths: Int) -> Text {
 spec fn letters_between(from: NoteName, to: NoteName) -> Int {
   (4 * (to.fifths - from.fifths)).floor_mod(7)
 }
+
+// How many letters up each interval of a chord goes. Six semitones are a diminished fifth.
+const letters_spanned = [0, 1, 1, 2, 2, 3, 4, 4, 5, 5, 6, 6]
 
 // Names beyond these two need a double flat or a double sharp.
 const f_flat = -8
@@ -53,7 +56,9 @@ pub fn name_in_key(key: Key, pitch: Int) -> NoteName {
     letters_between(tonic_name(key), result) == 1
   }
 
-  name_from((tonic_name(key).fifths - 4).clamp(f_flat, b_sharp - 11), pitch_class(pitch))
+  tonic = tonic_name(key).fifths
+  if key.mode is :minor and key.degree(pitch) == 1 { return NoteName { fifths: tonic - 5 } }
+  name_from((tonic - 4).clamp(f_flat, b_sharp - 11), pitch_class(pitch))
 }
 
 // Outside the key, diminished chords stand on raised notes, as in ♯iv°, and major chords stand on
@@ -72,8 +77,10 @@ fn root_offset(key: Key, chord: Chord) -> Int {
 // A chord's flattest note is at most this many fifths below its root, which is a diminished fifth.
 const reach_below_root = 6
 
-// The root is named for its place in the key, unless a note would then need a double accidental.
+// The root is named for its place in the key. One that's outside the scale takes its other name if
+// a note would then need a double accidental.
 fn root_name(key: Key, chord: Chord) -> NoteName {
+  if key.has_pitch(chord.root) { return name_in_key(key, chord.root) }
   fifths = tonic_name(key).fifths + root_offset(key, chord)
   names = chord.tones().map(tone => name_from(fifths - reach_below_root, tone))
   if names.any(name => name.fifths < f_flat) { return NoteName { fifths: fifths + 12 } }
@@ -88,13 +95,18 @@ pub fn tone_names(key: Key, chord: Chord) -> List<NoteName> {
   // A root that's in the scale is named as its row is labeled.
   claim if key.has_pitch(chord.root) { result[0] == name_in_key(key, chord.root) }
 
-  // Every note is spelled from the root, as its third, fourth, fifth, sixth or seventh.
-  claim every i, interval in chord.quality.intervals {
-    letters_between(result[0], result[i]) == [0, 1, 1, 2, 2, 3, 4, 4, 5, 5, 6, 6][interval]
-  }
-
   flattest = root_name(key, chord).fifths - reach_below_root
   chord.tones().map(tone => name_from(flattest, tone))
+}
+
+// Every note is spelled from the root, as its third, fourth, fifth, sixth or seventh.
+claim every key in all_keys {
+  every chord in all_chords {
+    every i, interval in chord.quality.intervals {
+      letters_between(tone_names(key, chord)[0], tone_names(key, chord)[i])
+        == letters_spanned[interval]
+    }
+  }
 }
 
 pub fn root_text(key: Key, chord: Chord) -> Text { root_name(key, chord).text() }

@@ -31,7 +31,10 @@ test "in every key, the printed names agree with what's marked as belonging" {
     for pitch in 60..72 {
       shown = note_over_chord(key, chord, pitch)
       expect shown.belongs == names.has(shown.name.text())
-      expect shown.name.text().char_count() <= 2
+
+      // Only a chord on a note of the scale may need a double sharp or flat.
+      longest = if shown.belongs and key.has_pitch(chord.root) { 3 } else { 2 }
+      expect shown.name.text().char_count() <= longest
     }
   }
 }

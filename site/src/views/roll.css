@@ -79,6 +79,14 @@
 }
 .note.belongs { border-color: #0008; background: var(--tint); color: var(--ink) }
 .note.short { padding: 0; font-size: 9px; letter-spacing: -0.6px; text-align: center }
+
+/* Cut short, F♯♯ would read as another note. So it gets the borders' room, and is narrowed to fit. */
+.note.short.long-name { display: flex; justify-content: center; border-inline: 0; container-type: inline-size }
+.note.short.long-name span { letter-spacing: -0.3px }
+@container (width < 17px) {
+  .note.short.long-name span { scale: 0.8 1 }
+}
+
 .note.tied-back { border-left: 0; border-start-start-radius: 0; border-end-start-radius: 0 }
 .note.tied-on { border-right: 0; border-start-end-radius: 0; border-end-end-radius: 0 }
 

@@ -102,13 +102,14 @@ view Column(span: Span, chord: Chord, melody: Melody) {
       class.sounding={player.playhead is some(step) and piece.whole.covers(step)}
       class.aimed={editor.aimed_note == piece.whole}
       class.short={piece.part.length == 1}
+      class.long-name={piece.name.text().char_count() > 2}
       class.tied-back={piece.part.start > piece.whole.start}
       class.tied-on={piece.part.end() < piece.whole.end()}
       style.--row={row_of(piece.part.pitch)}
       style.--start={piece.part.start}
       style.--length={piece.part.length}
     >
-      {piece.name.text()}
+      <span>{piece.name.text()}</span>
     </div>
   }
 }

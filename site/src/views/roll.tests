@@ -106,3 +106,22 @@ test "in a minor key, the note above the tonic is a lowered second, unless its c
   tab.visit("/?tune=1.100.held.21.0-21_1-21.As4-4_A4-4")
   expect read_all(tab, ".note") == "B♭ A"
 }
+
+// These are over A♯maj7 in G♯ minor, and over C♭dim in E♭ minor.
+test "a double sharp or flat fits the shortest note, and the inspector" {
+  set_time_limit(120s)
+  (tune, names) = each(
+    ("20.0-46_1-46.D4-1_A4-1_D4-1_A4-1_A4-2", "C♯♯ G♯♯ C♯♯ G♯♯ G♯♯"),
+    ("15.0-95_1-95.D4-1_F4-1_D4-1_F4-1_F4-2", "E♭♭ G♭♭ E♭♭ G♭♭ G♭♭"),
+  )
+  tab = open_tab("/?tune=16.100.held.{tune}")
+  expect read_all(tab, ".note.belongs") == names
+  notes = tab.bounding_boxes(css(".note"))
+  for i, name in tab.bounding_boxes(css(".note span")) {
+    expect notes[i].x <= name.x and name.x + name.width <= notes[i].x + notes[i].width
+  }
+
+  tab.type("Find a chord", tab.texts(css(".name .symbol"))[0].replace(" ", ""))
+  expect tab.count(css(".alternatives .tone.belongs")) == 4
+  expect not tab.overflows_horizontally(css(".tone, .chips, .alternatives td"))
+}
