@@ -71,19 +71,21 @@ def nothing_hears_the_rest_of_a_double_click_on_a_button_that_closes(browser):
 
 
 def a_double_click_outside_only_closes_what_is_open(browser):
-    with browser.visitor() as visitor:
-        tab, faults = open_ode(visitor), []
-        for cover in COVERS:
-            for beneath in BENEATH:
-                before, point = tab.song(), tab.middle(*beneath)
-                tab.press(cover)
-                box = tab.box("dialog, [role=menu]")
-                if box["left"] < point[0] < box["right"] and box["top"] < point[1] < box["bottom"]:
-                    point = (box["left"] - 20, point[1])
-                if later_presses(tab, click, point) or tab.song() != before:
-                    faults.append((cover, beneath))
-                assert not tab.texts("dialog, [role=menu]"), (cover, beneath)
-        assert not faults, f"{len(faults)} went through: {faults}"
+    faults = []
+    for press in [click, tap]:
+        with browser.visitor() as visitor:
+            tab = open_ode(visitor, is_phone=press is tap)
+            for cover in COVERS:
+                for beneath in BENEATH:
+                    before, point = tab.song(), tab.middle(*beneath)
+                    tab.press(cover)
+                    box = tab.box("dialog, [role=menu]")
+                    if box["left"] - 30 < point[0] < box["right"] and point[1] > box["top"] - 30:
+                        point = (box["left"] - 40, point[1])
+                    if later_presses(tab, press, point) or tab.song() != before:
+                        faults.append((press.__name__, cover, beneath))
+                    assert not tab.texts("dialog, [role=menu]"), (cover, beneath)
+    assert not faults, f"{len(faults)} went through: {faults}"
 
 
 def a_slow_double_click_or_a_triple_click_does_not_go_through(browser):
