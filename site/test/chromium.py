@@ -39,6 +39,10 @@ def find(selector, label):
         .find(it => [null, it.ariaLabel, it.textContent.trim()].includes({json.dumps(label)}))"""
 
 
+class Refused(Exception):
+    """DevTools couldn't carry out a command."""
+
+
 class Browser:
     def __init__(self, origin, commands, replies):
         self.origin, self.commands, self.replies = origin, commands, replies
@@ -61,7 +65,8 @@ class Browser:
             *messages, self.unread = (self.unread + more).split(b"\0")
             self.answers |= {it["id"]: it for it in map(json.loads, messages) if "id" in it}
         reply = self.answers.pop(number)
-        assert "error" not in reply, reply
+        if "error" in reply:
+            raise Refused(reply["error"]["message"])
         return reply["result"]
 
     def call(self, method, session=None, **params):
@@ -119,10 +124,16 @@ class Tab:
     def finish_animations(self):
         self.run("document.getAnimations().forEach(it => it.finish())")
 
-    def wait_for_page(self):
+    def has_loaded(self):
         # The page takes a tune out of its address once it has opened it.
-        is_ready = "!window.isLeaving && !location.search && !!document.querySelector('#roll')"
-        wait_until(lambda: self.run(is_ready), "the page has loaded")
+        try:
+            return self.run("!window.isLeaving && !location.search && !!window.roll")
+        except Refused:
+            # The question arrived between one document and the next.
+            return False
+
+    def wait_for_page(self):
+        wait_until(self.has_loaded, "the page has loaded")
 
     def reload(self):
         self.run("window.isLeaving = true")

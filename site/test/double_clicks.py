@@ -101,6 +101,9 @@ def a_slow_double_click_or_a_triple_click_does_not_go_through(browser):
 def a_click_or_a_double_click_that_closes_the_list_of_a_field_writes_no_note(browser):
     with browser.visitor() as visitor:
         tab, faults = open_ode(visitor), []
+
+        # A busy machine is slow to send the next click, so the styles' clock is slowed as well.
+        tab.call("Animation.setPlaybackRate", playbackRate=0.2)
         for field in ["[aria-label=Accompaniment]", ".key select"]:
             for is_chosen in [False, True]:
                 before, point = tab.song(), tab.middle(".band")
