@@ -1,5 +1,5 @@
 import test_tabs { css, open_blank_tab, open_tab }
-import ./page_helpers { open_twinkle, read_all, select_chord }
+import ./page_helpers { choose, costs, open_twinkle, read_all, select_chord }
 
 with test_tabs
 
@@ -104,6 +104,33 @@ test "a slide of the tempo is one step to undo" {
   tab.type("Tempo", "110")
   tab.click("Undo")
   expect tab.is_visible("96 bpm") and tab.is_disabled("Undo")
+}
+
+test "changes of tempo in a row are one step to undo, until something else changes" {
+  set_time_limit(120s)
+  tab = open_tab("/?tune=1.100.held...C4-2")
+  tab.type("Tempo", "120")
+  for button in ["Play", "Stop"] { tab.click(button) }
+  tab.type("Tempo", "140")
+  tab.click("Pin")
+  tab.type("Tempo", "60")
+  for (tempo, pinned) in [("140 bpm", 3), ("140 bpm", 0), ("100 bpm", 0)] {
+    tab.click("Undo")
+    expect tab.is_visible(tempo) and tab.count(css(".pinned")) == pinned
+  }
+}
+
+test "opening a tune keeps the chosen version, and selects the first chord" {
+  set_time_limit(120s)
+  tab = open_tab("/")
+  choose(tab, "Ode to Joy")
+  select_chord(tab, "wistful", 6)
+  expect read_all(tab, ".position h2") == "Bar 3, second half"
+  choose(tab, "Dvořák's Largo")
+  expect read_all(tab, ".chosen .title") == "Wistful"
+  expect read_all(tab, ".position h2") == "Bar 1, first half"
+  expect tab.value("Key") == "estimate" and costs(tab) == "23 31 52"
+  expect read_all(tab, "option[value=estimate]") == "E♭ major (estimated)"
 }
 
 test "unreadable storage gives the first sample" {

@@ -173,10 +173,10 @@ class Tab:
             return tuple(pixels[start:start + 3])
         return color_at
 
-    def click_at(self, point, count=1, **params):
+    def click_at(self, point, count=1, button="left", **params):
         for kind in ["mouseMoved", "mousePressed", "mouseReleased"]:
-            button = {} if kind == "mouseMoved" else {"button": "left", "clickCount": count}
-            self.call("Input.dispatchMouseEvent", type=kind, x=point[0], y=point[1], **button,
+            press = {} if kind == "mouseMoved" else {"button": button, "clickCount": count}
+            self.call("Input.dispatchMouseEvent", type=kind, x=point[0], y=point[1], **press,
                       **params)
 
     def touch(self, kind, point=None, **params):
