@@ -20,10 +20,9 @@ with Speaker = BrowserSpeaker {}
 // No tune is deleted unless the person has said yes.
 claim before studio.delete(_) { dialog.confirm returned true }
 
+// The link comes second, since a repair may clear Undo, and opening a link is a step to undo.
 task start {
-  studio.recover_lost_saves()
-  studio.set_aside_unreadable()
-  studio.bring_back_readable()
+  studio.repair_shelf()
   links.open_linked_song()
 }
 

@@ -1,10 +1,7 @@
 // The song that's open, what's chosen in it, and the chords that follow from it.
 import page
-import storage
 import extra/undo { History }
 import widgets/toasts
-import ./backup_store
-import ./backups
 import ./drafts { Draft, without_tune }
 import ./harmony/bill { Setting }
 import ./harmony/cost { Taste }
@@ -13,18 +10,12 @@ import ./harmony/preferences { Style }
 import ./music/chord { Chord }
 import ./music/melody { max_bars }
 import ./music/meter { Meter }
-import ./saved_shelf { SavedShelf, read_shelf }
-import ./shelf { Name, Shelf, TuneId }
+import ./saving
+import ./shelf { Name, TuneId }
 import ./song { HalfBarIndex, Song, Tempo }
 
-const shelf_key = "songs"
-
-live saved =
-  storage.slot(shelf_key, SavedShelf {}, from_text: read_shelf, on.outside_change: hear_other_tab())
-
-live other_backups = storage.watch(backup_store.prefix, on.outside_change: recover_lost_saves())
-
-pub live shelf = @saved.value.unpack()
+live stored = saving.stored_shelf(on.outside_change: follow_other_tab())
+pub live shelf = @stored.value
 
 pub var tune_id: TuneId = @shelf.current.id
 pub var song: Song = @shelf.current.song() else Song.of_sample(:auld_lang_syne)
@@ -153,71 +144,23 @@ fn show(shown: Draft) {
   @tune_id = shown.id
   @song = shown.song
   @is_sliding = false
-  change_shelf(it => it.save(shown.id, shown.song))
+  @stored.change(it => it.save(shown.id, shown.song))
 }
 
 pub fn rename(new_name: Name) {
   named = @draft
-  change_shelf(it => {
+  @stored.change(it => {
     it.save(named.id, named.song)
     it.rename(new_name)
   })
 }
 
 pub fn delete(id: TuneId) {
-  change_shelf(it => it.delete(id))
+  @stored.change(it => it.delete(id))
   @history = without_tune(@history, @draft, id)
 }
 
-pub fn set_aside_unreadable() {
-  if @shelf.has_unreadable() { change_shelf(it => it.set_aside_unreadable()) }
-}
-
-// A tab that still runs an earlier version sets aside any tune with a meter or a pickup.
-pub fn bring_back_readable() {
-  for tune in @shelf.set_aside.filter(it => not it.is_unreadable()) {
-    id = page.uuid()
-    change_shelf(it => it.bring_back(tune, id))
-  }
-}
-
-fn change_shelf(make_change: pure fn(edit Shelf)) {
-  // An earlier version keeps no backups, so any from before its last save are out of date.
-  stored = read_shelf(Storage.get(:local, shelf_key) else "")
-  if stored?.revisions is none { backup_store.clear() }
-
-  // The shelf is written first, so that a tab which sees a backup has seen this version's shelf.
-  made = save(it => backups.revise(edit it, make_change))
-  if not @saved.has_failed { backup_store.write(made) }
-}
-
-// Makes up for any save, by any tab, that another has overwritten.
-pub fn recover_lost_saves() {
-  found = backup_store.read()
-  if not found.any(backup => backup.is_missing_from(@saved.value)) { return }
-  save(it => backups.recover(edit it, found))
-  follow_other_tab()
-}
-
-// A tune is set aside just once, so that's when the person is told.
-fn save<R: Owned>(make_change: pure fn(edit SavedShelf) -> R) -> R {
-  (outcome, found_unreadable) = @saved.change(it => {
-    known = it.set_aside_count()
-    (make_change(edit it), it.set_aside_count() > known)
-  })
-
-  if found_unreadable {
-    notice = "A saved tune couldn't be read. Its text is still kept in this browser."
-    toasts.show(notice, kind: :warning, duration: 0s)
-  }
-
-  outcome
-}
-
-fn hear_other_tab() {
-  follow_other_tab()
-  recover_lost_saves()
-}
+pub fn repair_shelf() { @stored.repair() }
 
 // Undo would now erase the other tab's work, so the history is dropped.
 fn follow_other_tab() {
