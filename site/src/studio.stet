@@ -65,13 +65,7 @@ pub fn choose_style(chosen: Style) { @style = chosen }
 pub fn change(make_change: fn(edit Song)) {
   var changed = copy @song
   make_change(edit changed)
-  step_to(Draft { id: @tune_id, song: changed })
-}
-
-fn step_to(next: Draft) {
-  if next == @draft { return }
-  @history.record(@draft)
-  show(next)
+  step_to(Draft { id: @tune_id, song: changed }, is_edit: true)
 }
 
 pub fn toggle_pin(chord: Chord) { change(it => it.toggle_pin(@selected, chord)) }
@@ -88,13 +82,7 @@ pub fn choose_meter(chosen: Meter) {
 pub fn transpose(semitones: Int) {
   var moved = copy @song
   if not moved.transpose(semitones) { return toasts.show(why_not_transposed(semitones)) }
-  count_if_transposed(moved)
   step_to(Draft { id: @tune_id, song: moved })
-}
-
-// The player has to know, whether it comes from a button, from Undo or Redo, or from another tab.
-fn count_if_transposed(next: Song) {
-  if next.is_a_semitone_from(@song) { @times_transposed += 1 }
 }
 
 // The note that's in the way may be one that the roll doesn't show.
@@ -112,7 +100,7 @@ pub fn begin(opened: Song) {
 
 pub fn open(id: TuneId, opened: Song) {
   // If another tab left nothing readable, the song that's showing may be saved nowhere.
-  if @shelf.current.song() is none { show(@draft) }
+  if @shelf.current.song() is none { save() }
   step_to(Draft { id, song: opened })
   @last_selected = 0
   @songs_opened += 1
@@ -121,30 +109,18 @@ pub fn open(id: TuneId, opened: Song) {
 // A slider sends many changes, so a run of them is one step to undo.
 pub fn slide_tempo(tempo: Tempo) {
   if not @is_sliding { @history.record(@draft) }
-  show(Draft { id: @tune_id, song: Song { ..@song, tempo } })
+  show_and_save(Draft { id: @tune_id, song: Song { ..@song, tempo } }, is_edit: true)
   @is_sliding = true
 }
 
 pub fn undo_change() {
   var restored = copy @draft
-  if @history.undo(edit restored) { restore(restored) }
+  if @history.undo(edit restored) { show_and_save(restored) }
 }
 
 pub fn redo_change() {
   var restored = copy @draft
-  if @history.redo(edit restored) { restore(restored) }
-}
-
-fn restore(restored: Draft) {
-  count_if_transposed(restored.song)
-  show(restored)
-}
-
-fn show(shown: Draft) {
-  @tune_id = shown.id
-  @song = shown.song
-  @is_sliding = false
-  @stored.change(it => it.save(shown.id, shown.song))
+  if @history.redo(edit restored) { show_and_save(restored) }
 }
 
 pub fn rename(new_name: Name) {
@@ -166,8 +142,30 @@ pub fn repair_shelf() { @stored.repair() }
 fn follow_other_tab() {
   @history.clear()
   @is_sliding = false
-  followed = @shelf.current.song() else return
-  count_if_transposed(followed)
-  @song = followed
-  @tune_id = @shelf.current.id
+  if @shelf.current.song() is some(song) { show(Draft { id: @shelf.current.id, song }) }
+}
+
+fn step_to(next: Draft, is_edit: Bool = false) {
+  if next == @draft { return }
+  @history.record(@draft)
+  show_and_save(next, is_edit)
+}
+
+fn show_and_save(shown: Draft, is_edit: Bool = false) {
+  show(shown, is_edit)
+  save()
+}
+
+// Only this changes the open song, so it's where a transposition is counted for the player, be it
+// by a button, Undo, Redo or another tab. An edit isn't one, even if it raises the only note.
+fn show(shown: Draft, is_edit: Bool = false) {
+  if not is_edit and shown.song.is_a_semitone_from(@song) { @times_transposed += 1 }
+  @tune_id = shown.id
+  @song = shown.song
+  @is_sliding = false
+}
+
+fn save() {
+  latest = @draft
+  @stored.change(it => it.save(latest.id, latest.song))
 }
