@@ -5,9 +5,34 @@ import json { Json }
 import ./saved_shelf { SavedShelf, pack }
 import ./shelf { Shelf, Tune, TuneId }
 
-// `revision` counts the tune's changes. The code is empty if the tune is no longer kept.
+// What has become of a tune.
+type Change = saved(Tune) | gone(TuneId)
+
+fn Change.id(self) -> TuneId {
+  match self {
+    :saved(tune) => tune.id
+    :gone(id) => id
+  }
+}
+
+// A Change as it's written in the storage, where a tune that has gone is one with no code.
+// `revision` counts the tune's changes.
 pub data Backup { id: TuneId, revision: Int, code: Text = "", name: Text = "" }
 pub Backup is Json { is_saved = true }
+
+fn Backup.of(change: Change, revision: Int) -> Backup {
+  // A backup reads back as the change that it was made of, so long as a saved tune has a song.
+  claim result.change() == change or (change is :saved(tune) and tune.code == "")
+
+  match change {
+    :saved(tune) => Backup { id: tune.id, revision, code: tune.code, name: tune.name }
+    :gone(id) => Backup { id, revision }
+  }
+}
+
+fn Backup.change(self) -> Change {
+  if @code.is_empty() { :gone(@id) } else { :saved(Tune { id: @id, code: @code, name: @name }) }
+}
 
 // A shelf that an earlier version saved is taken as it stands.
 pub fn Backup.is_missing_from(self, saved: SavedShelf) -> Bool {
@@ -19,10 +44,10 @@ pub fn revise(edit saved: SavedShelf, make_change: pure fn(edit Shelf)) -> List<
   before = saved.unpack()
   var after = copy before, revisions = saved.revisions else Map(), made = List<Backup>()
   make_change(edit after)
-  for tune in changes(before, after) {
-    revision = (revisions.get(tune.id) else 0) + 1
-    revisions[tune.id] = revision
-    made.push(Backup { id: tune.id, revision, code: tune.code, name: tune.name })
+  for change in changes(before, after) {
+    revision = (revisions.get(change.id()) else 0) + 1
+    revisions[change.id()] = revision
+    made.push(Backup.of(change, revision))
   }
 
   saved = pack(after, revisions)
@@ -35,10 +60,9 @@ pub fn recover(edit saved: SavedShelf, backups: [Backup]) {
   var shelf = saved.unpack()
   for backup in backups.filter(it => it.is_missing_from(saved)) {
     revisions[backup.id] = backup.revision
-    if backup.code.is_empty() {
-      shelf.delete(backup.id)
-    } else {
-      shelf.put_back(Tune { id: backup.id, code: backup.code, name: backup.name })
+    match backup.change() {
+      :saved(tune) => shelf.put_back(tune)
+      :gone(id) => shelf.delete(id)
     }
   }
 
@@ -49,31 +73,33 @@ fn kept(shelf: Shelf) -> List<Tune> {
   if shelf.keeps_current() { [shelf.current] + shelf.earlier } else { shelf.earlier }
 }
 
-// The open tune if it has changed, and each tune that has gone, without its code or name. One
-// that's brought back from being set aside needs no backup, since that's done again if it's
-// overwritten.
-fn changes(before: Shelf, after: Shelf) -> List<Tune> {
+// Each tune that has gone, and the open tune if it has changed. One that's brought back from being
+// set aside needs no backup, since that's done again if it's overwritten.
+fn changes(before: Shelf, after: Shelf) -> List<Change> {
   // Any new state of the open tune is backed up, if the tune is one to keep.
   claim if after.keeps_current() and not before.tunes().has(after.current) {
-    result.has(after.current)
+    result.has(:saved(after.current))
   }
 
   // So is the loss of any line that can be read.
   claim every tune in before.earlier {
     tune.is_unreadable()
       or (any other in kept(after) { other.id == tune.id })
-      or result.has(Tune { id: tune.id })
+      or result.has(:gone(tune.id))
   }
 
   // No backup says that a tune has gone while it's still kept.
-  claim every tune in result {
-    tune == after.current or every other in kept(after) { other.id != tune.id }
+  claim every change in result {
+    match change {
+      :saved(tune) => tune == after.current
+      :gone(id) => every other in kept(after) { other.id != id }
+    }
   }
 
   (had, has) = (kept(before), kept(after))
   ids = Set.of(has.map(tune => tune.id))
   gone = had.filter(tune => not ids.has(tune.id) and not tune.is_unreadable())
-  var changed = gone.map(tune => Tune { id: tune.id })
-  if has.has(after.current) and not had.has(after.current) { changed.push(after.current) }
+  var changed = gone.map(tune => Change.gone(tune.id))
+  if has.has(after.current) and not had.has(after.current) { changed.push(:saved(after.current)) }
   changed
 }
