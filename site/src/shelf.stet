@@ -51,6 +51,11 @@ pub fn Shelf.keeps_current(self) -> Bool {
   not is_blank and not Sample.all.any(sample => Song.of_sample(sample) == song)
 }
 
+// These tunes may be about to be overwritten or dropped, so any that can't be read is set aside.
+fn Shelf.rescue(edit self, take in_the_way: List<Tune>) {
+  @set_aside += in_the_way.filter(tune => tune.is_unreadable())
+}
+
 // Makes this the current tune, with the song as its latest state.
 pub fn Shelf.save(edit self, id: TuneId, song: Song) {
   claim @current.id == id and @current.code == encode(song)
@@ -83,9 +88,7 @@ pub fn Shelf.save(edit self, id: TuneId, song: Song) {
   // Text that can't be read is never overwritten or dropped.
   claim every tune in old @tunes() { not tune.is_unreadable() or @tunes().has(tune) }
 
-  in_the_way = [@current] + @earlier.filter(tune => tune.id == id)
-  @set_aside += in_the_way.filter(tune => tune.is_unreadable())
-
+  @rescue([@current] + @earlier.filter(tune => tune.id == id))
   if id != @current.id {
     line = @earlier.first_where(tune => tune.id == id)
     @earlier.retain(tune => tune.id != id)
@@ -116,7 +119,7 @@ pub fn Shelf.set_aside_unreadable(edit self) {
   // Those that can be read keep their lines.
   claim @lines() == (old @lines()).filter(tune => not tune.is_unreadable())
 
-  @set_aside += ([@current] + @earlier).filter(tune => tune.is_unreadable())
+  @rescue([@current] + @earlier)
   @earlier.retain(tune => not tune.is_unreadable())
   if @current.is_unreadable() {
     @current = Tune { id: @current.id }
@@ -175,11 +178,11 @@ pub fn Shelf.put_back(edit self, tune: Tune) {
   claim every other in old @tunes() { not other.is_unreadable() or @tunes().has(other) }
 
   if tune.id == @current.id {
-    if @current.is_unreadable() { @set_aside.push(@current) }
+    @rescue([@current])
     @current = tune
     if not tune.name.is_empty() { @has_line = true }
   } else {
-    @set_aside += @earlier.filter(other => other.id == tune.id and other.is_unreadable())
+    @rescue(@earlier.filter(other => other.id == tune.id))
     @earlier.retain(other => other.id != tune.id)
     @earlier.insert(0, tune)
   }
