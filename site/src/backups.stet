@@ -34,7 +34,7 @@ fn Backup.change(self) -> Change {
   if @code.is_empty() { :gone(@id) } else { :saved(Tune { id: @id, code: @code, name: @name }) }
 }
 
-// A shelf that an earlier version saved is taken as it stands.
+// A shelf that a version from before backups saved is taken as it stands.
 pub fn Backup.is_missing_from(self, saved: SavedShelf) -> Bool {
   saved.revisions is some(revisions) and @revision > (revisions.get(@id) else 0)
 }

@@ -5,7 +5,7 @@ import ./sound/speaker { Speaker, Tone }
 pub const tune_a = "/?tune=4.100.flowing...C4-2_D4-2_E4-2_F4-2_G4-2_A4-2_G4-4"
 pub const tune_b = "/?tune=4.100.flowing...A4-2_B4-2_C5-2_B4-2_A4-2_E4-2_A4-4"
 
-// This is the first sample as earlier versions had it, with no pickup.
+// This is the first sample as it was before meters, with no pickup.
 pub const old_auld_lang_syne = "/?tune=8.96.flowing..."
   + "F4-3_E4-1_F4-2_A4-2_G4-3_F4-1_G4-2_A4-2_F4-3_F4-1_A4-2_C5-2_D5-6_D5-2_"
   + "C5-3_A4-1_A4-2_F4-2_G4-3_F4-1_G4-2_A4-1_G4-1_F4-3_D4-1_D4-2_C4-2_F4-8"

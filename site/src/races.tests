@@ -80,7 +80,7 @@ test "a tab that overwrote another's link takes it in when its backup arrives" {
   expect my_lines(second).map(line => line.first_bytes(1)).join("") == "DCBA"
 }
 
-test "no backup undoes what a tab that runs an earlier version has changed or deleted" {
+test "no backup undoes what a tab from before backups has changed or deleted" {
   set_time_limit(120s)
   tab = open_blank_tab()
   for letter in ["A", "B", "C"] { tab.visit(link(letter)) }

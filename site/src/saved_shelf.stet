@@ -1,13 +1,25 @@
-// The shelf as it's written in the browser's storage.
+// The shelf as it's written in the browser's storage, under "songs".
+//
+// Each of these layouts can still be met, in old data or from a tab that was never reloaded. Such a
+// tab drops the fields that it doesn't know. Comments elsewhere call the versions by these names.
+//
+// - Before ids, there were only `current` and `earlier`. A song's line stayed in `earlier` while
+//   that song was open.
+// - Before meters, there were also `tags` and `has_line`. That version can't read a song with a
+//   meter, a pickup or more than 16 bars (see song_code.stet), so it sets that tune aside.
+// - Before backups, the fields were the same, and the songs were as they are today.
+// - Today there's also `revisions`, and each tune that has changed has a Backup under "tune/" and
+//   its id (see backups.stet).
+//
+// A song that none of them can read, as from a later version, is set aside as it was found.
 import json { Json }
 import ./shelf { Shelf, Tune, TuneId }
 
-// The page's first version saved just `current` and `earlier`, and a tab that still runs it drops
-// any other field. So every song's code stays in those two. `tags` has the rest of each tune, in
-// the same order.
+// Every song's code is in `current` or `earlier`, where no version drops it. `tags` has the rest of
+// each tune, in the same order.
 //
-// `revisions` says which backup of each tune this shelf has taken in (see backups.stet). It's none
-// if an earlier version saved the shelf.
+// `revisions` says which backup of each tune this shelf has taken in. It's none if any version from
+// before backups saved the shelf.
 pub data SavedShelf {
   current: Text = "",
   earlier: List<Text> = [],
@@ -44,7 +56,7 @@ pub fn SavedShelf.unpack(self) -> Shelf {
     tunes.push(tag.tune(code))
   }
 
-  // The first version left a song's line in place while that song was open.
+  // Before ids, an open song that had a line was saved twice.
   if @tags.is_empty() and @earlier.find(@current) is some(index) {
     shelf.current = shelf.earlier.remove(index)
     shelf.has_line = true

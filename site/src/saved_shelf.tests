@@ -2,7 +2,7 @@ test "a shelf reads back as it was written" (shelf: Shelf) {
   expect json.decode<SavedShelf>(json.encode(pack(shelf, Map()))).unpack() == shelf
 }
 
-test "each line that the first version saved is a tune of its own, even if it's open" {
+test "each line that was saved before ids is a tune of its own, even if it's open" {
   current = each("A", "B", "new")
   shelf = SavedShelf { current, earlier: ["A", "B", "C"] }.unpack()
   expect shelf.current.code == current
@@ -11,7 +11,7 @@ test "each line that the first version saved is a tune of its own, even if it's 
     == 1 + shelf.earlier.size
 }
 
-test "the first version, which drops the fields that it doesn't know, keeps every song" (
+test "the version before ids drops the fields that it doesn't know, but keeps every song" (
   shelf: Shelf,
 ) {
   saved = pack(shelf, Map())

@@ -13,12 +13,13 @@ pub const longest_name = 40
 // Characters are counted as a reader sees them, so a flag or an accented letter is one.
 pub type Name = Text where unicode.grapheme_count(it) <= longest_name
 
-// `code` is the tune's latest state. `name` is empty if it has none.
+// `code` is the tune's latest state, and is empty only until that's first saved. `name` is empty if
+// it has none.
 pub data Tune { id: TuneId, code: Text = "", name: Text = "" }
 
 pub fn Tune.song(self) -> Song? { decode(@code) }
 
-// A later version of the page may have saved it. The code is empty if nothing has been saved yet.
+// It may be damaged, or a later version of the page may have saved it.
 pub fn Tune.is_unreadable(self) -> Bool { @code != "" and @song() is none }
 
 // `has_line` says whether the current tune is in the menu yet. The latest of the others is first.
@@ -127,8 +128,9 @@ pub fn Shelf.set_aside_unreadable(edit self) {
   }
 }
 
-// Gives a line back to a tune that an earlier version set aside, and that this one can read. It
-// needs a new id, since the tune that took its place may have its old one.
+// Gives a line back to a tune that was set aside and can now be read, such as a waltz that the
+// version before meters came across. It needs a new id, since the tune that took its place may have
+// its old one.
 pub fn Shelf.bring_back(edit self, tune: Tune, new_id: TuneId) {
   claim identical(self, Shelf { ..old self, earlier: @earlier, set_aside: @set_aside })
   claim if (old @set_aside).has(tune) and not tune.is_unreadable() {

@@ -4,7 +4,7 @@
 // Keys and chords are given by number, so people's links depend on the order of both lists.
 //
 // The meter and the pickup follow, as in ".3-4.2", unless the song is in 4/4 with no pickup. So any
-// song that earlier versions could have is written as they wrote it.
+// song that there could be before meters is written as it was then.
 import ./music/chord { Chord, ChordId }
 import ./music/key { all_keys }
 import ./music/meter { Bars, Meter }

@@ -134,7 +134,7 @@ test "opening an unchanged sample over itself leaves nothing to undo" {
   expect tab.is_disabled("Undo") and my_lines(tab).is_empty()
 }
 
-test "each tune that the first version saved opens as it was, and changes by itself" {
+test "each tune that was saved before ids opens as it was, and changes by itself" {
   set_time_limit(120s)
   (open, newer, older) = ("4.100.flowing...G4-2", "4.96.held.21.1-28.A4-4", "2.70.bouncing...B4-4")
   tab = open_blank_tab()
@@ -375,7 +375,7 @@ test "the tune that's showing isn't lost when another tab saves one that can't b
   expect my_lines(tab) == [label_b]
 }
 
-test "a waltz that an earlier version set aside comes back, apart from the tune that took its id" {
+test "a waltz that was set aside before meters comes back, apart from the tune that took its id" {
   set_time_limit(120s)
   waltz = "2.100.flowing...G4-2.3-4.2"
   tab = open_blank_tab()

@@ -8,7 +8,7 @@ const auld_lang_syne = """
   C5-3 A4-1 A4-2 F4-2  G4-3 F4-1 G4-2 A4-1 G4-1  F4-3 D4-1 D4-2 C4-2  F4-6
   """
 
-// Earlier versions had it without its pickup, and people's saved tunes and links still do.
+// Before meters it had no pickup, and people's saved tunes and links may still have it that way.
 const former_auld_lang_syne = """
   F4-3 E4-1 F4-2 A4-2  G4-3 F4-1 G4-2 A4-2  F4-3 F4-1 A4-2 C5-2  D5-6 D5-2
   C5-3 A4-1 A4-2 F4-2  G4-3 F4-1 G4-2 A4-1 G4-1  F4-3 D4-1 D4-2 C4-2  F4-8
