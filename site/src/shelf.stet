@@ -1,7 +1,6 @@
 // What the browser keeps: the tune that's open, and the person's other ones.
 import unicode
 import ./music/samples { Sample }
-import ./music/spelling { chord_name, name_in_key }
 import ./song { Song }
 import ./song_code { decode, encode }
 
@@ -188,18 +187,4 @@ pub fn Shelf.put_back(edit self, tune: Tune) {
     @earlier.retain(other => other.id != tune.id)
     @earlier.insert(0, tune)
   }
-}
-
-// A tune that has no name is known by its first notes, or failing those its pins.
-pub fn describe(song: Song) -> Text {
-  key = song.key()
-  var names = song.melody.notes.map(note => name_in_key(key, note.pitch).text())
-  if names.is_empty() {
-    names = song.pins.filter_map(pin => pin.map(it => chord_name(key, it)))
-  }
-
-  if names.is_empty() { names = ["No notes"] }
-  names.truncate(6)
-  pins = if song.pin_count() > 0 { ", {song.pin_count().with_noun("pin", "pins")}" } else { "" }
-  "{names.join(" ")} · {song.bars.with_noun("bar", "bars")}{pins}"
 }

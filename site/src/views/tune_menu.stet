@@ -3,7 +3,8 @@ import icons { Icon }
 import widgets/dialog
 import widgets/menus
 import ../music/samples { Sample }
-import ../shelf { Tune, TuneId, describe }
+import ../music/spelling { chord_name, name_in_key }
+import ../shelf { Tune, TuneId }
 import ../song { Song }
 import ../studio
 
@@ -39,6 +40,20 @@ view Line(tune: Tune) {
       </menus.MenuItem>
     }
   </div>
+}
+
+// A tune that has no name is known by its first notes, or failing those its pins.
+fn describe(song: Song) -> Text {
+  key = song.key()
+  var names = song.melody.notes.map(note => name_in_key(key, note.pitch).text())
+  if names.is_empty() {
+    names = song.pins.filter_map(pin => pin.map(it => chord_name(key, it)))
+  }
+
+  if names.is_empty() { names = ["No notes"] }
+  names.truncate(6)
+  pins = if song.pin_count() > 0 { ", {song.pin_count().with_noun("pin", "pins")}" } else { "" }
+  "{names.join(" ")} · {song.bars.with_noun("bar", "bars")}{pins}"
 }
 
 action ask_to_delete(id: TuneId, label: Text) {
