@@ -27,11 +27,6 @@ body { background: #0e0d14 }
   background: radial-gradient(70rem 22rem at 15% 0, color-mix(in srgb, var(--tint) 13%, transparent), transparent);
 }
 
-/* A browser passes on the click that closes a <select>'s list, and the rest of a double click in it.
-   This unseen sheet takes them, since it stays for a moment after the list has gone. */
-.page::after { content: ""; position: fixed; inset: 0; z-index: 10; visibility: hidden; transition: visibility 0s 0.4s }
-.page:has(select:open)::after { visibility: visible; transition-delay: 0s }
-
 .masthead {
   display: flex;
   flex-wrap: wrap;

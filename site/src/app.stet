@@ -7,7 +7,9 @@ import ./links
 import ./player
 import ./scrolling
 import ./sound/speaker { BrowserSpeaker, Speaker }
-import ./strays
+import ./strays/closing_clicks { drop_the_rest_of_a_closing_click }
+import ./strays/field_lists { ListShield }
+import ./strays/scrolls { drop_presses_that_stop_a_scroll }
 import ./studio
 import ./views/inspector { Inspector }
 import ./views/lanes { Lanes }
@@ -26,6 +28,13 @@ task start {
   links.open_linked_song()
 }
 
+// A press that wasn't meant for what it lands on mustn't edit the tune. ListShield takes a third
+// kind, which no listener could tell from any other.
+task drop_stray_presses {
+  drop_presses_that_stop_a_scroll()
+  drop_the_rest_of_a_closing_click()
+}
+
 view Page() {
   <main class="page dark tint-{studio.style.name}" on.keydown={commands.press(event)}>
     <Masthead/>
@@ -33,6 +42,7 @@ view Page() {
     <dialog.ConfirmDialog/>
     <toasts.ToastList/>
     <tooltips.Tooltips/>
+    <ListShield/>
   </main>
 }
 

@@ -1,5 +1,5 @@
-import test_tabs { BrowserTab, css, open_tab, role, wait }
-import ./page_helpers { choose, click_roll, heading, link_of }
+import test_tabs { BrowserTab, open_tab, role }
+import ../page_helpers { choose, click_roll, heading, link_of }
 
 with test_tabs
 
