@@ -63,7 +63,7 @@ view Score() {
   <section class="panel" aria-label="Melody and chords">
     <Tools/>
     <div id="score" class="score">
-      <div class="sheet" style.--bars={studio.song.bars} style.--steps={studio.song.steps()}>
+      <div class="sheet" style.--bars={studio.song.bars} style.--steps={studio.steps}>
         <Roll/>
         <Lanes/>
       </div>

@@ -23,7 +23,7 @@ var press: Press? = none
 pub live is_in_use = @cursor is not none or @press is not none
 
 // What a press at the cursor would begin. The loop may have been shortened under the cursor.
-live aimed: Gesture? = if @cursor is some(spot) and spot.step < studio.song.steps() {
+live aimed: Gesture? = if @cursor is some(spot) and spot.step < studio.steps {
   Gesture.begin(studio.song, spot, @note_value.steps)
 } else {
   none
@@ -32,10 +32,10 @@ live aimed: Gesture? = if @cursor is some(spot) and spot.step < studio.song.step
 pub live grip: Grip = @press?.gesture.grip else @aimed?.grip else :nothing
 
 // As much of the note under the cursor as the roll shows.
-pub live aimed_note: Note? = @aimed?.note.within(0, studio.song.steps())
+pub live aimed_note: Note? = @aimed?.note.within(0, studio.steps)
 
 // The note that a click would add.
-pub live ghost: Note? = if @press is none { @aimed?.outcome(studio.song.steps()) } else { none }
+pub live ghost: Note? = if @press is none { @aimed?.outcome(studio.steps) } else { none }
 
 // The melody as it would be if the pointer were let go now, except that a note which is only being
 // held is still there.
@@ -58,7 +58,7 @@ task drop_stale_press {
 pub fn choose_note_value(value: NoteValue) { @note_value = value }
 
 fn spot_of(event: PointerEvent) -> Spot {
-  Spot.at(event.x / event.width, event.y / event.height, studio.song.steps())
+  Spot.at(event.x / event.width, event.y / event.height, studio.steps)
 }
 
 pub fn pointer_down(event: PointerEvent) {
@@ -107,12 +107,12 @@ const middle_c = Spot { step: 0, pitch: 60 }
 // Keys make the same gestures that the pointer does.
 pub fn key_down(event: KeyEvent) {
   if @press is not none or event.ctrl or event.alt or event.meta { return }
-  spot = (@cursor else middle_c).moved(0, 0, studio.song.steps())
+  spot = (@cursor else middle_c).moved(0, 0, studio.steps)
   if event.key == "Enter" {
     enter_note(spot)
   } else {
     (along, up) = direction_of(event.key) else return
-    @cursor = spot.moved(along, up, studio.song.steps())
+    @cursor = spot.moved(along, up, studio.steps)
     if event.shift { reshape_note(spot, along, up) }
   }
 
@@ -126,17 +126,17 @@ fn enter_note(spot: Spot) {
   studio.change(song => gesture.apply(edit song))
   if gesture.grip != :nothing { return }
   player.try_pitch(spot.pitch)
-  @cursor = spot.moved(gesture.note.length, 0, studio.song.steps())
+  @cursor = spot.moved(gesture.note.length, 0, studio.steps)
 }
 
 // Pulls a note's tail along, or the whole note up, by a drag from its last step in the loop.
 fn reshape_note(spot: Spot, along: Int, up: Int) {
   found = Gesture.begin(studio.song, spot, @note_value.steps)
   if found.grip is :nothing { return }
-  last_step = min(found.note.end(), studio.song.steps()) - 1
+  last_step = min(found.note.end(), studio.steps) - 1
   from = Spot { step: last_step, pitch: spot.pitch, is_near_end: along != 0 }
   var gesture = Gesture.begin(studio.song, from, @note_value.steps)
-  gesture.drag_to(from.moved(along, up, studio.song.steps()))
+  gesture.drag_to(from.moved(along, up, studio.steps))
   studio.change(song => gesture.apply(edit song))
   player.try_pitch(gesture.pitch())
   @cursor = Spot { step: found.note.start, pitch: gesture.pitch() }

@@ -20,7 +20,7 @@ pub var takes_turns = false
 pub var playhead: Int? = none
 
 // The loop may have been shortened to end before the playhead.
-pub live sounding_half_bar: Int? = if @playhead is some(step) and step < studio.grid.steps() {
+pub live sounding_half_bar: Int? = if @playhead is some(step) and step < studio.steps {
   studio.grid.half_bar_at(step)
 } else {
   none
@@ -44,42 +44,30 @@ pub fn set_takes_turns(is_on: Bool) { @takes_turns = is_on }
 
 data Cue { step: Int, time: F64 }
 
+// How the song stood when the last step was handed to the speaker. `note` is the melody's there.
+data Handed { note: Note? = none, times_transposed: Int }
+
 // Each step is looked up just before it's due, so edits are heard without the loop starting over.
 task play_loop {
   run while @is_playing
   restart on studio.songs_opened
 
   Speaker.hush()
-  var next = Cue { step: 0, time: 0.0 }, waiting = List<Cue>(), held: Note? = none
-  var times_transposed = studio.times_transposed
+  var next = Cue { step: 0, time: 0.0 }, waiting = List<Cue>()
+  var handed = Handed { times_transposed: studio.times_transposed }
   loop {
     now = Speaker.now()
 
     // After a stall the tune goes on from where it was, and doesn't rush to catch up.
     next.time = max(next.time, now + lead_in)
     while next.time < now + look_ahead {
-      if next.step >= studio.song.steps() {
+      if next.step >= studio.steps {
         next.step = 0
-        if @takes_turns {
-          studio.choose_style(Style.all[(Int(studio.style) + 1) % Style.all.size])
-        }
+        if @takes_turns { choose_next_version() }
       }
 
-      // The speaker was given the whole of a note, which an edit or a new tempo may have outdated.
-      note = studio.melody.note_at(next.step)
-      if held is some(last) and not carries_on(last, note, next.step) {
-        Speaker.end_lead(next.time)
-      }
-
-      held = note
-
-      // What's still ringing in the old key would clash, so it's struck again in the new one.
-      if times_transposed != studio.times_transposed {
-        times_transposed = studio.times_transposed
-        Speaker.end_all(next.time)
-        play(held_into(@sounds, next.step), next)
-      }
-
+      end_outdated_note(edit handed, next)
+      strike_again_if_transposed(edit handed, next)
       play(@sounds.filter(sound => sound.start == next.step), next)
       waiting.push(next)
       next = Cue { step: next.step + 1, time: next.time + @step_seconds }
@@ -91,9 +79,31 @@ task play_loop {
   }
 }
 
+fn choose_next_version() {
+  studio.choose_style(Style.all[(Int(studio.style) + 1) % Style.all.size])
+}
+
+// The speaker was given the whole of a note, which an edit or a new tempo may have outdated.
+fn end_outdated_note(edit handed: Handed, cue: Cue) {
+  note = studio.melody.note_at(cue.step)
+  if handed.note is some(last) and not carries_on(last, note, cue.step) {
+    Speaker.end_lead(cue.time)
+  }
+
+  handed.note = note
+}
+
 // Whether the note on this step is still the last step's, though its length may have changed.
 fn carries_on(last: Note, note: Note?, step: Int) -> Bool {
   note?.start == last.start and note?.pitch == last.pitch and step > last.start
+}
+
+// What's still ringing in the old key would clash, so it's struck again in the new one.
+fn strike_again_if_transposed(edit handed: Handed, cue: Cue) {
+  if handed.times_transposed == studio.times_transposed { return }
+  handed.times_transposed = studio.times_transposed
+  Speaker.end_all(cue.time)
+  play(held_into(@sounds, cue.step), cue)
 }
 
 // What's left of the sounds that began before this step.
@@ -114,20 +124,20 @@ fn play(sounds: [Sound], cue: Cue) {
   }
 }
 
-// A sample would clash with the loop, so it's only played while that's stopped.
-fn play_sample(sounds: [Sound]) {
+// A note or a chord that's being tried would clash with the loop.
+fn play_if_stopped(sounds: [Sound]) {
   if @is_playing or not Speaker.wake() { return }
   Speaker.hush()
   play(sounds, Cue { step: 0, time: Speaker.now() + lead_in })
 }
 
 pub fn try_pitch(pitch: Pitch) {
-  play_sample([Sound { voice: :lead, pitch, start: 0, length: 1 }])
+  play_if_stopped([Sound { voice: :lead, pitch, start: 0, length: 1 }])
 }
 
 // Plays the selected half bar's melody over this chord.
 pub fn try_chord(chord: Chord) {
-  play_sample(audition(studio.melody, chord, studio.grid, studio.selected))
+  play_if_stopped(audition(studio.melody, chord, studio.grid, studio.selected))
 }
 
 // The same, but it stops the loop in order to be heard.

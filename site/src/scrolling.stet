@@ -8,14 +8,14 @@ const left_margin = 38.0
 
 fn is_in_view(step: Int) -> Bool {
   (some(score), some(roll)) = (page.rect("#score"), page.rect("#roll")) else return false
-  x = roll.x + roll.width * (F64(step) + 0.5) / F64(studio.song.steps())
+  x = roll.x + roll.width * (F64(step) + 0.5) / F64(studio.steps)
   score.x + left_margin <= x <= score.x + score.width
 }
 
 pub fn show_step(step: Int) {
   if is_in_view(step) { return }
   roll = page.rect("#roll") else return
-  left = roll.width * F64(step) / F64(studio.song.steps())
+  left = roll.width * F64(step) / F64(studio.steps)
   Window.scroll("score", left.to_int_clamped(0, 100_000), 0)
 }
 

@@ -34,6 +34,7 @@ pub live name = @shelf.lines().first_where(tune => tune.id == @tune_id)?.name el
 pub live key = @song.key()
 pub live meter = @song.meter
 pub live grid = @song.grid()
+pub live steps = @grid.steps()
 pub live columns = @grid.columns()
 pub live melody = @song.heard()
 

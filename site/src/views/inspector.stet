@@ -47,7 +47,7 @@ view Costs(setting: Setting, chord: Chord) {
   live bill = setting.bill(chord)
 
   // With a pickup, the loop's last step may be in either half of the last bar.
-  live last = studio.grid.half_bar_at(studio.grid.steps() - 1)
+  live last = studio.grid.half_bar_at(studio.steps - 1)
   live round_from = if studio.selected == (@last + 1) % studio.chords.size {
     ", at the end"
   } else {

@@ -60,7 +60,7 @@ view Ruler() {
 }
 
 view Lines() {
-  for step in 0..studio.grid.steps() {
+  for step in 0..studio.steps {
     place = studio.grid.place_in_bar(step)
     if place % studio.meter.pulse == 0 {
       <div class="pulse" class.bar-line={place == 0} style.--start={step}></div>
@@ -118,7 +118,7 @@ view Markers() {
   for span in studio.grid.spans(studio.selected) key span.start {
     <div class="selection" style.--start={span.start} style.--length={span.length()}></div>
   }
-  if player.playhead is some(step) and step < studio.song.steps() {
+  if player.playhead is some(step) and step < studio.steps {
     <div
       class="playhead"
       key={step}
