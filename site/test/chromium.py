@@ -1,5 +1,5 @@
 """Drives the built page in Chromium through DevTools, for what a page test can't do: real flicks,
-timed clicks, tabs that run side by side, and forced colors."""
+timed clicks, tabs that run side by side, forced colors and sound."""
 import base64
 import contextlib
 import fcntl
@@ -14,15 +14,16 @@ import threading
 import time
 
 
-def start_chromium(profile, *arguments, **options):
+def start_chromium(profile, **options):
     names = [os.environ.get("CHROME_PATH", ""), "chromium", "chromium-browser", "google-chrome"]
     program = next(filter(None, map(shutil.which, names)), None)
     assert program, "Chromium isn't on the PATH"
     flags = ["--headless", "--no-first-run", "--disable-background-networking", "--disable-gpu",
-             "--disable-background-timer-throttling", f"--user-data-dir={profile}"]
+             "--disable-background-timer-throttling", "--remote-debugging-pipe",
+             f"--user-data-dir={profile}"]
     if os.environ.get("STET_NO_BROWSER_SANDBOX") == "1":
         flags.append("--no-sandbox")
-    return subprocess.Popen([program, *flags, *arguments], start_new_session=True,
+    return subprocess.Popen([program, *flags], start_new_session=True,
                             stdout=subprocess.DEVNULL, stderr=subprocess.DEVNULL, **options)
 
 
@@ -97,6 +98,17 @@ class Visitor:
         tab.call("Emulation.setDeviceMetricsOverride", width=size[0], height=size[1],
                  deviceScaleFactor=1, mobile=is_phone)
         tab.call("Emulation.setTouchEmulationEnabled", enabled=is_phone)
+        return tab
+
+    def open_after(self, script, address):
+        """Runs a script ahead of the page's own."""
+        blank = self.browser.call("Target.createTarget", url="about:blank",
+                                  browserContextId=self.context)
+        tab = Tab(self.browser, blank["targetId"])
+        tab.call("Page.enable")
+        tab.call("Page.addScriptToEvaluateOnNewDocument", source=script)
+        tab.call("Page.navigate", url=self.browser.origin + address)
+        tab.wait_for_page()
         return tab
 
 
@@ -231,8 +243,7 @@ def run_checks(*checks):
 
     with (Server(("127.0.0.1", 0), Handler) as server,
           tempfile.TemporaryDirectory(ignore_cleanup_errors=True) as profile):
-        process = start_chromium(profile, "--remote-debugging-pipe", preexec_fn=connect,
-                                 close_fds=False)
+        process = start_chromium(profile, preexec_fn=connect, close_fds=False)
         os.close(their_output)
         threading.Thread(target=server.serve_forever, daemon=True).start()
         browser = Browser(f"http://127.0.0.1:{server.server_port}", open(commands, "wb"),

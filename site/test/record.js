@@ -1,10 +1,9 @@
 // listen.py puts this ahead of the built page's own script. It gives the page an audio context that
-// renders to memory, presses buttons at set times, and posts what came out. The sound's clock
-// stands still while the page works, so a slow machine records the same thing.
+// renders to memory, presses buttons at set times, and promises what came out, in base64. The
+// sound's clock stands still while the page works, so a slow machine records the same thing.
 function record({ rate, seconds, presses }) {
   const ticksASecond = 10
   const sleep = ms => new Promise(wake => setTimeout(wake, ms))
-  const post = (path, body) => fetch(path, { method: "POST", body })
 
   const context = new OfflineAudioContext(2, rate * seconds, rate)
   Object.defineProperty(context, "state", { value: "running" })
@@ -33,10 +32,14 @@ function record({ rate, seconds, presses }) {
     }
 
     const sound = await context.startRendering()
-    await post("/sound", new Blob([sound.getChannelData(0), sound.getChannelData(1)]))
+    const both = new Blob([sound.getChannelData(0), sound.getChannelData(1)])
+    return (await both.bytes()).toBase64()
   }
 
-  addEventListener("error", event => post("/error", event.message))
-  addEventListener("unhandledrejection", event => post("/error", String(event.reason)))
-  run()
+  return new Promise((resolve, reject) => {
+    addEventListener("error", event => reject(event.message))
+    addEventListener("unhandledrejection", event => reject(String(event.reason)))
+    setTimeout(() => reject("the recording took over two minutes"), 120_000)
+    run().then(resolve, reject)
+  })
 }
