@@ -13,6 +13,8 @@ import tempfile
 import threading
 import time
 
+PHONE = {"size": (390, 800), "is_phone": True}
+
 
 def start_chromium(profile, **options):
     names = [os.environ.get("CHROME_PATH", ""), "chromium", "chromium-browser", "google-chrome"]
@@ -98,6 +100,12 @@ class Visitor:
         tab.call("Emulation.setDeviceMetricsOverride", width=size[0], height=size[1],
                  deviceScaleFactor=1, mobile=is_phone)
         tab.call("Emulation.setTouchEmulationEnabled", enabled=is_phone)
+        return tab
+
+    def open_ode(self, address="/", **options):
+        """Opens the page, and then Ode to Joy from its menu."""
+        tab = self.open(address, **options)
+        tab.press("Tunes", "Ode to Joy")
         return tab
 
     def open_after(self, script, address):

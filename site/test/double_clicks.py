@@ -2,7 +2,10 @@
 """Closes each menu and dialog of the built page in real time, to see that nothing beneath it acts."""
 import time
 
-from chromium import run_checks, wait_until
+from chromium import PHONE, run_checks, wait_until
+
+# Opening this first gives the menu the line "C · 1 bar".
+OWN_TUNE = "/?tune=1.100.held...C4-2"
 
 # Each is opened by pressing the buttons in turn, and is closed by the last.
 CLOSERS = [
@@ -23,17 +26,11 @@ BENEATH = [(".note", None), (".band", None), (".chord", None), ("button", "Trans
 # Whatever is beneath the pointer, it can act only on events that get as far as the page's body.
 WATCH_PRESSES = """
     window.heard = []
+    window.hear ??= event => heard.push(event.type)
     for (const kind of ["pointerdown", "mousedown", "click", "dblclick"]) {
-        document.body.addEventListener(kind, () => heard.push(kind), true)
+        document.body.addEventListener(kind, hear, true)
     }
 """
-
-
-def open_ode(visitor, **options):
-    tab = visitor.open("/?tune=1.100.held...C4-2", **options)
-    tab.press("Tunes", "Ode to Joy")
-    tab.run(WATCH_PRESSES)
-    return tab
 
 
 def click(tab, point, count, began):
@@ -49,7 +46,7 @@ def later_presses(tab, press, point, pause=0.12, count=2):
     """Presses several times in a row, and returns what the page heard after the first."""
     began = time.time()
     press(tab, point, 1, began)
-    tab.run("heard = []")
+    tab.run(WATCH_PRESSES)
     for number in range(2, count + 1):
         time.sleep(pause)
         press(tab, point, number, began + pause * (number - 1))
@@ -59,10 +56,10 @@ def later_presses(tab, press, point, pause=0.12, count=2):
 
 def nothing_hears_the_rest_of_a_double_click_on_a_button_that_closes(browser):
     faults = []
-    for press, options in [(click, {}), (tap, {"size": (390, 800), "is_phone": True})]:
+    for press, options in [(click, {}), (tap, PHONE)]:
         for openers, closer in CLOSERS:
             with browser.visitor() as visitor:
-                tab = open_ode(visitor, **options)
+                tab = visitor.open_ode(OWN_TUNE, **options)
                 tab.press(*openers)
                 tab.finish_animations()
                 if later_presses(tab, press, tab.middle("button", closer)):
@@ -74,7 +71,7 @@ def a_double_click_outside_only_closes_what_is_open(browser):
     faults = []
     for press in [click, tap]:
         with browser.visitor() as visitor:
-            tab = open_ode(visitor, is_phone=press is tap)
+            tab = visitor.open_ode(OWN_TUNE, is_phone=press is tap)
             for cover in COVERS:
                 for beneath in BENEATH:
                     before, point = tab.song(), tab.middle(*beneath)
@@ -91,7 +88,7 @@ def a_double_click_outside_only_closes_what_is_open(browser):
 def a_slow_double_click_or_a_triple_click_does_not_go_through(browser):
     for pause, count in [(0.7, 2), (0.12, 3)]:
         with browser.visitor() as visitor:
-            tab = open_ode(visitor)
+            tab = visitor.open_ode(OWN_TUNE)
             before = tab.song()
             tab.press("Name this tune")
             later_presses(tab, click, tab.middle("button", "Cancel"), pause, count)
@@ -100,7 +97,7 @@ def a_slow_double_click_or_a_triple_click_does_not_go_through(browser):
 
 def a_click_or_a_double_click_that_closes_the_list_of_a_field_writes_no_note(browser):
     with browser.visitor() as visitor:
-        tab, faults = open_ode(visitor), []
+        tab, faults = visitor.open_ode(OWN_TUNE), []
 
         # A busy machine is slow to send the next click, so the styles' clock is slowed as well.
         tab.call("Animation.setPlaybackRate", playbackRate=0.2)
@@ -127,7 +124,7 @@ def a_click_or_a_double_click_that_closes_the_list_of_a_field_writes_no_note(bro
 
 def other_clicks_work_as_usual(browser):
     with browser.visitor() as visitor:
-        tab = open_ode(visitor)
+        tab = visitor.open_ode(OWN_TUNE)
         before = tab.song()
 
         # A click on the very place where Cancel was adds a note, once it's a click of its own.
@@ -139,7 +136,7 @@ def other_clicks_work_as_usual(browser):
         assert tab.song() != before
 
         # A double click that closes nothing is two clicks, and on a chord it pins.
-        later_presses(tab, click, tab.middle("button", "Add a bar"))
+        assert "click" in later_presses(tab, click, tab.middle("button", "Add a bar"))
         later_presses(tab, click, tab.middle(".chord"))
         assert tab.song().startswith("10.") and len(tab.texts(".pinned")) == 3, tab.song()
 

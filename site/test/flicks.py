@@ -1,8 +1,9 @@
 #!/usr/bin/env python3
 """Scrolls the built page in real time, to see that a press which stops it edits nothing."""
+import contextlib
 import time
 
-from chromium import run_checks, wait_until
+from chromium import PHONE, run_checks, wait_until
 
 A3, G4, E5 = 57, 67, 76
 
@@ -17,11 +18,9 @@ WATCH_GLIDES = """
 """
 
 
-def open_phone(visitor, tune):
-    """Opens a tune's link, or else Ode to Joy."""
-    tab = visitor.open(f"/?tune={tune}" if tune else "/", size=(390, 800), is_phone=True)
-    if not tune:
-        tab.press("Tunes", "Ode to Joy")
+def open_tune(visitor, tune, **options):
+    """Opens a tune's link, or else Ode to Joy, and watches it scroll."""
+    tab = visitor.open(f"/?tune={tune}", **options) if tune else visitor.open_ode(**options)
     tab.run(WATCH_GLIDES)
     return tab
 
@@ -51,21 +50,34 @@ def come_to_rest(tab):
     wait_until(lambda: tab.run("movedAt") is None, "the scroll has ended")
 
 
-def stop_a_glide(browser, flick, stop, tune=None, slowdown=1):
-    """Returns the song before and after. A busy machine may miss the glide, and so tries again."""
+@contextlib.contextmanager
+def pressed_in_a_glide(browser, scroll_and_press, tune, **options):
+    """Gives the tab once it's at rest, and the song that it had before. A busy machine may miss
+    the glide, and so tries again."""
     for _ in range(10):
         with browser.visitor() as visitor:
-            tab = open_phone(visitor, tune)
-            tab.call("Emulation.setCPUThrottlingRate", rate=slowdown)
-            before, (x, pitch, step) = tab.song(), flick
-            rows = {it: row(tab, it) for it in (A3, G4, E5)}
-            slide(tab, (x, rows[pitch]), step)
-            time.sleep(0.1)
-            stop(tab, rows)
+            tab = open_tune(visitor, tune, **options)
+            before = tab.song()
+            scroll_and_press(tab)
             come_to_rest(tab)
             if tab.run("landedInGlide"):
-                return before, tab.song()
-    raise AssertionError("no touch landed in a glide")
+                yield tab, before
+                return
+    raise AssertionError("no press landed in a glide")
+
+
+def stop_a_glide(browser, flick, stop, tune=None, slowdown=1):
+    """Returns the song before and after."""
+    def flick_and_stop(tab):
+        tab.call("Emulation.setCPUThrottlingRate", rate=slowdown)
+        x, pitch, step = flick
+        rows = {it: row(tab, it) for it in (A3, G4, E5)}
+        slide(tab, (x, rows[pitch]), step)
+        time.sleep(0.1)
+        stop(tab, rows)
+
+    with pressed_in_a_glide(browser, flick_and_stop, tune, **PHONE) as (tab, before):
+        return before, tab.song()
 
 
 ALONG_THE_ROLL = (350, E5, (-20, 0))
@@ -101,7 +113,7 @@ def whatever_a_finger_does_after_it_stops_a_scroll_the_song_stays(browser):
 
 def a_page_that_is_too_busy_to_see_the_glide_writes_no_note(browser):
     with browser.visitor() as visitor:
-        tab = open_phone(visitor, ONE_LONG_NOTE)
+        tab = open_tune(visitor, ONE_LONG_NOTE, **PHONE)
         y = row(tab, E5)
         tab.draw()
         tab.send("Runtime.evaluate", expression="for (end = Date.now() + 1000; Date.now() < end;);")
@@ -115,28 +127,23 @@ def a_page_that_is_too_busy_to_see_the_glide_writes_no_note(browser):
 
 
 def a_click_writes_a_note_only_once_the_wheel_has_stopped(browser):
-    for _ in range(10):
-        with browser.visitor() as visitor:
-            tab = visitor.open(f"/?tune={ONE_LONG_NOTE}", size=(500, 800))
-            tab.run(WATCH_GLIDES)
-            point = (200, row(tab, E5))
-            wheel = tab.send("Input.synthesizeScrollGesture", x=point[0], y=point[1],
-                             xDistance=-300, speed=300, gestureSourceType="mouse")
-            wait_until(lambda: tab.run("score.scrollLeft") > 50, "the score moves")
-            tab.click_at(point)
-            browser.answer(wheel)
-            come_to_rest(tab)
-            if tab.run("landedInGlide"):
-                assert tab.song() == ONE_LONG_NOTE, tab.song()
-                tab.click_at(point)
-                assert "E5" in tab.song()
-                return
-    raise AssertionError("no click landed in a scroll")
+    def scroll_and_click(tab):
+        point = (200, row(tab, E5))
+        wheel = tab.send("Input.synthesizeScrollGesture", x=point[0], y=point[1],
+                         xDistance=-300, speed=300, gestureSourceType="mouse")
+        wait_until(lambda: tab.run("score.scrollLeft") > 50, "the score moves")
+        tab.click_at(point)
+        browser.answer(wheel)
+
+    with pressed_in_a_glide(browser, scroll_and_click, ONE_LONG_NOTE, size=(500, 800)) as (tab, _):
+        assert tab.song() == ONE_LONG_NOTE, tab.song()
+        tab.click_at((200, row(tab, E5)))
+        assert "E5" in tab.song()
 
 
 def once_the_roll_is_at_rest_taps_and_drags_edit_it(browser):
     with browser.visitor() as visitor:
-        tab = open_phone(visitor, "8.100.held...C4-2")
+        tab = open_tune(visitor, "8.100.held...C4-2", **PHONE)
         drag(tab, (350, row(tab, E5)), (-20, 0))
         come_to_rest(tab)
         point = (200, row(tab, E5))

@@ -5,13 +5,13 @@ import collections
 from chromium import run_checks
 
 
-def open_ode(visitor, scheme, forced="active"):
-    """Selects the G chord of bar 2, which has the B under it, and not the A."""
-    tab = visitor.open(size=(1366, 900))
+def set_scene(visitor, scheme, forced="active"):
+    """Sets the colors, and selects bar 2's G chord, which has the B under it, and not the A."""
+    tab = visitor.open_ode(size=(1366, 900))
     features = {"forced-colors": forced, "prefers-color-scheme": scheme}
     tab.call("Emulation.setEmulatedMedia",
              features=[{"name": name, "value": value} for name, value in features.items()])
-    tab.press("Tunes", "Ode to Joy", "Bar 2, second half: G")
+    tab.press("Bar 2, second half: G")
     tab.finish_animations()
     return tab
 
@@ -39,7 +39,7 @@ def fill(picture, box):
 def the_b_in_the_chord_looks_unlike_the_a_outside_it(browser):
     for scheme in ["light", "dark"]:
         with browser.visitor() as visitor:
-            tab = open_ode(visitor, scheme)
+            tab = set_scene(visitor, scheme)
             picture = tab.picture()
             for b, a in [tab.boxes(".note")[6:8], tab.boxes(".bill .tone")]:
                 assert contrast(fill(picture, b), fill(picture, a)) >= 3, scheme
@@ -54,7 +54,7 @@ def every_note_looks_like_its_own_box_in_the_legend_and_its_name_shows(browser):
     faults = set()
     for scheme, forced in [("light", "active"), ("dark", "active"), ("dark", "none")]:
         with browser.visitor() as visitor:
-            tab = open_ode(visitor, scheme, forced)
+            tab = set_scene(visitor, scheme, forced)
             for version in ["Wistful", "Adventurous", "Plain"]:
                 tab.press(version)
                 tab.finish_animations()
@@ -76,7 +76,7 @@ def every_note_looks_like_its_own_box_in_the_legend_and_its_name_shows(browser):
 def every_row_and_bar_line_shows_in_forced_colors(browser):
     for scheme in ["light", "dark"]:
         with browser.visitor() as visitor:
-            tab = open_ode(visitor, scheme)
+            tab = set_scene(visitor, scheme)
             tab.press("Write your own")
             tab.finish_animations()
             picture, roll = tab.picture(), tab.box("#roll")
@@ -101,7 +101,7 @@ def every_row_and_bar_line_shows_in_forced_colors(browser):
 def a_chord_can_be_read_in_forced_colors_while_it_is_selected_and_afterward(browser):
     for scheme in ["light", "dark"]:
         with browser.visitor() as visitor:
-            tab = open_ode(visitor, scheme)
+            tab = set_scene(visitor, scheme)
             picture = tab.picture()
             for box in tab.boxes(".chosen .symbol"):
                 colors = sorted(colors_in(picture, box), key=luminance)
