@@ -1,5 +1,5 @@
 import test_tabs { css, open_tab }
-import ./page_helpers { chart, costs, old_auld_lang_syne, open_twinkle, read_all }
+import ./page_helpers { chart, choose, costs, old_auld_lang_syne, open_twinkle, read_all }
 
 with test_tabs
 
@@ -41,8 +41,7 @@ test "the samples cost the least that the stated prices allow" {
     ("Amazing Grace", "58 89 195"),
     ("Row Your Boat", "67 67 141"),
   ] {
-    tab.click("Tunes")
-    tab.click(title)
+    choose(tab, title)
     expect costs(tab) == lowest
   }
 }

@@ -1,5 +1,7 @@
 import test_tabs { css, open_tab, role }
-import ./page_helpers { click_roll, measure, open_empty, open_twinkle, point, read_all, tune_a }
+import ./page_helpers {
+  click_roll, heading, measure, open_empty, open_twinkle, point, read_all, tune_a,
+}
 
 with test_tabs
 
@@ -25,7 +27,7 @@ test "space chooses an item in the Tunes menu, and plays again once that has clo
   tab.click("Tunes")
   tab.focus("Ode to Joy")
   tab.press("space")
-  expect tab.count(role(:menu)) == 0 and read_all(tab, ".toolbar h2") == "Ode to Joy"
+  expect tab.count(role(:menu)) == 0 and heading(tab) == "Ode to Joy"
   expect tab.is_visible("Play") and tab.is_focused("Tunes")
   tab.press("space")
   expect tab.count(role(:menu)) == 0 and tab.is_visible("Stop")

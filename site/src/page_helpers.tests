@@ -13,8 +13,7 @@ pub const old_auld_lang_syne = "/?tune=8.96.flowing..."
 // Its four bars are F F C C | D D C | B♭ B♭ A A | G G F.
 pub fn open_twinkle() -> BrowserTab {
   tab = open_tab("/")
-  tab.click("Tunes")
-  tab.click("Twinkle, Twinkle")
+  choose(tab, "Twinkle, Twinkle")
   tab
 }
 

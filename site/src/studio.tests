@@ -1,5 +1,5 @@
 import test_tabs { css, open_blank_tab, open_tab }
-import ./page_helpers { choose, costs, open_twinkle, read_all, select_chord }
+import ./page_helpers { choose, costs, link_of, my_lines, open_twinkle, read_all, select_chord }
 
 with test_tabs
 
@@ -16,8 +16,7 @@ test "a linked song opens, and later changes outlast a reload" {
 
 test "the copied link has the song" {
   tab = open_tab(own_tune)
-  tab.click("Copy a link")
-  expect tab.copied() is some(link) and link.ends_with(own_tune)
+  expect link_of(tab) == own_tune
 }
 
 test "the other controls change neither the melody nor a pin, even in a bar that's removed" {
@@ -40,10 +39,8 @@ test "the other controls change neither the melody nor a pin, even in a bar that
 
   tab.reload()
   tab.click("Write your own")
-  tab.click("Tunes")
-  tab.click(css("[role=menuitem]", showing: "2 bars, 1 pin"))
-  tab.click("Copy a link")
-  expect tab.copied() is some(link) and link.ends_with("=2.70.bouncing.15{entered}")
+  choose(tab, "G D♭ F♭ A D C♭ · 2 bars, 1 pin")
+  expect link_of(tab) == "/?tune=2.70.bouncing.15{entered}"
 }
 
 test "a damaged link leaves the saved song alone" {
@@ -59,9 +56,8 @@ test "opening another tune keeps the person's own in the menu" {
   tab.click("Write your own")
   tab.click("Write your own")
   tab.reload()
-  tab.click("Tunes")
-  expect tab.texts(css(".tune")) == ["A B · 1 bar, 1 pin"]
-  tab.click("A B · 1 bar, 1 pin")
+  expect my_lines(tab) == ["A B · 1 bar, 1 pin"]
+  choose(tab, "A B · 1 bar, 1 pin")
   expect read_all(tab, ".note") == "A B"
 }
 
@@ -70,9 +66,8 @@ test "a song that has pins but no notes yet is kept in the menu too" {
   tab = open_tab("/?tune=1.96.held..0-21_1-28.")
   tab.click("Write your own")
   tab.reload()
-  tab.click("Tunes")
-  expect tab.texts(css(".tune")) == ["Am E7 · 1 bar, 2 pins"]
-  tab.click("Am E7 · 1 bar, 2 pins")
+  expect my_lines(tab) == ["Am E7 · 1 bar, 2 pins"]
+  choose(tab, "Am E7 · 1 bar, 2 pins")
   expect read_all(tab, ".chosen .pinned .symbol") == "Am E7"
 }
 
@@ -83,8 +78,7 @@ test "the oldest of many tunes can be reached in the menu" {
   tab.store(:local, "songs", `{"current":"1.96.held...A4-8","earlier":[` + codes.join(",") + "]}")
   tab.visit("/")
   tab.click("Write your own")
-  tab.click("Tunes")
-  tab.click("G · 1 bar")
+  choose(tab, "G · 1 bar")
   expect read_all(tab, ".note") == "G G"
 }
 

@@ -145,7 +145,7 @@ test "both buttons are beside Key on a phone, and work by a tap" {
   expect not tab.overflows_horizontally(css("html"))
 }
 
-test "the tools take no more rows on a laptop than they did, and a button stays put" {
+test "the tools fit in two rows on a laptop and one on a wider screen, and a button stays put" {
   set_time_limit(240s)
   tab = open_tab("/?tune=32.100.flowing...F4-8")
   for (width, rows) in [(1024, 2), (1280, 2), (1366, 2), (1440, 2), (1512, 1), (1920, 1)] {

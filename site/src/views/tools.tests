@@ -1,7 +1,7 @@
 // Choosing a meter and a pickup.
 import test_tabs { BrowserTab, css, open_blank_tab, open_tab }
 import ../helpers { happy_birthday }
-import ../page_helpers { chart, costs, link_of, measure, read_all, select_chord }
+import ../page_helpers { chart, choose, costs, link_of, measure, read_all, select_chord }
 import ../sound/midi_helpers { read_midi }
 
 with test_tabs
@@ -85,8 +85,7 @@ test "a pin under Auld Lang Syne's pickup is bar 8's, and goes and comes with th
 test "a pin keeps its bar and its place in a new meter" {
   set_time_limit(240s)
   tab = open_tab("/")
-  tab.click("Tunes")
-  tab.click("Row Your Boat")
+  choose(tab, "Row Your Boat")
   expect settings(tab) == "six_eight, 0, 8 bars"
   tab.type("Meter", "3/4")
   expect costs(tab) == "59 71 140"
