@@ -5,6 +5,10 @@ import ./sound/speaker { Speaker, Tone }
 pub const tune_a = "/?tune=4.100.flowing...C4-2_D4-2_E4-2_F4-2_G4-2_A4-2_G4-4"
 pub const tune_b = "/?tune=4.100.flowing...A4-2_B4-2_C5-2_B4-2_A4-2_E4-2_A4-4"
 
+// Their lines in the menu.
+pub const label_a = "C D E F G A · 4 bars"
+pub const label_b = "A B C B A E · 4 bars"
+
 // This is the first sample as it was before meters, with no pickup.
 pub const old_auld_lang_syne = "/?tune=8.96.flowing..."
   + "F4-3_E4-1_F4-2_A4-2_G4-3_F4-1_G4-2_A4-2_F4-3_F4-1_A4-2_C5-2_D5-6_D5-2_"
@@ -14,6 +18,12 @@ pub const old_auld_lang_syne = "/?tune=8.96.flowing..."
 pub fn open_twinkle() -> BrowserTab {
   tab = open_tab("/")
   choose(tab, "Twinkle, Twinkle")
+  tab
+}
+
+pub fn open_a_then_b() -> BrowserTab {
+  tab = open_tab(tune_a)
+  tab.visit(tune_b)
   tab
 }
 

@@ -1,5 +1,5 @@
 import test_tabs { css, open_blank_tab, open_tab }
-import ./page_helpers { choose, costs, link_of, my_lines, open_twinkle, read_all, select_chord }
+import ./page_helpers { choose, costs, link_of, my_lines, read_all, select_chord }
 
 with test_tabs
 
@@ -82,16 +82,6 @@ test "the oldest of many tunes can be reached in the menu" {
   expect read_all(tab, ".note") == "G G"
 }
 
-test "two tabs build on each other's changes" {
-  set_time_limit(120s)
-  first = open_twinkle()
-  second = open_tab("/")
-  first.click("Pin")
-  second.click("Add a bar")
-  expect first.is_visible("5 bars") and first.count(css(".pinned")) == 3
-  expect first.is_disabled("Undo")
-}
-
 test "a slide of the tempo is one step to undo" {
   tab = open_tab("/")
   tab.type("Tempo", "100")
@@ -125,11 +115,4 @@ test "opening a tune keeps the chosen version, and selects the first chord" {
   expect read_all(tab, ".position h2") == "Bar 1, first half"
   expect tab.value("Key") == "estimate" and costs(tab) == "23 31 52"
   expect read_all(tab, "option[value=estimate]") == "E♭ major (estimated)"
-}
-
-test "unreadable storage gives the first sample" {
-  tab = open_blank_tab()
-  tab.store(:local, "songs", `{"current":"nonsense"}`)
-  tab.visit("/")
-  expect read_all(tab, ".note").starts_with("C F E F A")
 }

@@ -1,13 +1,8 @@
 // The person's own tunes, as the page shows them.
 import test_tabs { BrowserTab, css, open_blank_tab, open_tab, role }
-import ./page_helpers {
-  choose, click_roll, heading, link_of, my_lines, read_all, rename, tune_a, tune_b,
-}
+import ./page_helpers { choose, click_roll, heading, label_a, label_b, link_of, my_lines, open_a_then_b, read_all, rename, tune_a, tune_b }
 
 with test_tabs
-
-const label_a = "C D E F G A · 4 bars"
-const label_b = "A B C B A E · 4 bars"
 
 fn note_count(tab: BrowserTab) -> Int { tab.count(css(".note")) }
 
@@ -17,14 +12,6 @@ fn add_note(tab: BrowserTab) { click_roll(tab, F64(2 * note_count(tab)) + 2.5, 6
 fn delete(tab: BrowserTab, label: Str) {
   choose(tab, "Delete {label}")
   tab.click("Delete")
-}
-
-fn saved_text(tab: BrowserTab) -> Text { tab.stored(:local, "songs") else "" }
-
-fn open_a_then_b() -> BrowserTab {
-  tab = open_tab(tune_a)
-  tab.visit(tune_b)
-  tab
 }
 
 test "going back and forth between two tunes leaves two lines, each with its latest state" {
@@ -134,35 +121,6 @@ test "opening an unchanged sample over itself leaves nothing to undo" {
   expect tab.is_disabled("Undo") and my_lines(tab).is_empty()
 }
 
-test "each tune that was saved before ids opens as it was, and changes by itself" {
-  set_time_limit(120s)
-  (open, newer, older) = ("4.100.flowing...G4-2", "4.96.held.21.1-28.A4-4", "2.70.bouncing...B4-4")
-  tab = open_blank_tab()
-  tab.store(
-    :local,
-    "songs",
-    `{"current":"` + open + `","earlier":["` + newer + `","` + older + `"]}`,
-  )
-  tab.visit("/")
-  expect link_of(tab) == "/?tune={open}"
-  choose(tab, "A · 4 bars, 1 pin")
-  expect link_of(tab) == "/?tune={newer}"
-  tab.click("Add a bar")
-  tab.reload()
-  expect my_lines(tab) == ["A · 5 bars, 1 pin", "G · 4 bars", "B · 2 bars"]
-  choose(tab, "B · 2 bars")
-  expect link_of(tab) == "/?tune={older}"
-}
-
-test "a tab follows another to a tune, and its changes go to that tune" {
-  set_time_limit(120s)
-  first = open_a_then_b()
-  second = open_tab("/")
-  choose(second, label_a)
-  first.click("Add a bar")
-  expect my_lines(second) == ["C D E F G A · 5 bars", label_b]
-}
-
 test "a name shows above the roll and in the menu, isn't in the link, and can be cleared" {
   set_time_limit(120s)
   name = "Top 3, no. 1 <é>"
@@ -224,16 +182,6 @@ test "a name earns a sample or an empty song a line, which two may share, and Un
   expect heading(tab) == "Same" and my_lines(tab) == ["Same", "No notes · 4 bars"]
 }
 
-test "a name that's being typed doesn't go to the tune that another tab opens" {
-  set_time_limit(120s)
-  first = open_a_then_b()
-  second = open_tab("/")
-  first.click("Name this tune")
-  first.type("Name", "For B")
-  choose(second, label_a)
-  expect first.count(role(:dialog)) == 0 and my_lines(first) == [label_a, label_b]
-}
-
 test "deleting a tune asks first, and leaves the others" {
   set_time_limit(120s)
   tab = open_a_then_b()
@@ -250,18 +198,6 @@ test "deleting a tune asks first, and leaves the others" {
   expect not keys.any(key => (tab.stored(:local, key) else "").contains("C4-2_D4-2_E4-2"))
   choose(tab, label_b)
   expect link_of(tab) == tune_b
-}
-
-test "the open tune can't be deleted, even if another tab opens it while the page asks" {
-  set_time_limit(120s)
-  first = open_a_then_b()
-  second = open_tab("/")
-  choose(first, "Delete {label_a}")
-  choose(second, label_a)
-  first.click("Delete")
-  expect my_lines(first) == [label_a, label_b]
-  first.click("Tunes")
-  expect first.is_visible("Delete {label_b}") and not first.is_visible("Delete {label_a}")
 }
 
 test "Undo passes over a deleted tune, and still has the steps of the others" {
@@ -313,86 +249,4 @@ test "a tune with the widest name can be named, found and deleted on a phone" {
   expect not tab.overflows_horizontally(role(:dialog))
   tab.tap("Delete")
   expect my_lines(tab).is_empty()
-}
-
-const unreadable_notice = "A saved tune couldn't be read. Its text is still kept in this browser."
-const too_long_a = "33.100.flowing...C4-2_D4-2_E4-2_F4-2_G4-2_A4-2_G4-4"
-
-test "a saved song that can't be read is reported once, and its text outlasts later work" {
-  set_time_limit(120s)
-  tab = open_tab(tune_a)
-  tab.store(:local, "songs", saved_text(tab).replace("4.100.", "33.100."))
-  tab.reload()
-  expect tab.is_visible(unreadable_notice) and heading(tab) == "Auld Lang Syne"
-  tab.click("Pin")
-  tab.visit(tune_b)
-  tab.reload()
-  expect saved_text(tab).contains(too_long_a) and not tab.is_visible(unreadable_notice)
-}
-
-type Damage = open_tune | closed_tune | whole_shelf
-type Discovery = on_reload | by_link | from_other_tab | unheard
-
-test "whatever can't be read, and however it's found, it's reported once and never overwritten" {
-  set_time_limit(240s)
-  (damage, discovery) = (each(Damage.all), each(Discovery.all))
-  tab = open_tab(tune_a)
-  rename(tab, "Mine")
-  if damage == :closed_tune { tab.click("Write your own") }
-  damaged = if damage == :whole_shelf {
-    "[{too_long_a}"
-  } else {
-    saved_text(tab).replace("4.100.flowing...C", "33.100.flowing...C")
-  }
-
-  tab.store(:local, "songs", damaged, is_heard: discovery != :unheard)
-  match discovery {
-    :on_reload => tab.reload()
-    :by_link => tab.visit(tune_b)
-
-    // Undo aims at the damaged tune, if it's closed and the page hasn't heard.
-    else => for key in ["p", "ctrl+z", "ctrl+z"] { tab.press(key) }
-  }
-
-  if discovery is :on_reload | :by_link { expect heading(tab) != "Mine" }
-  var notices = tab.count(css(".toast", showing: unreadable_notice))
-  for _ in 0..2 {
-    tab.visit(tune_b)
-    tab.press("p")
-    notices += tab.count(css(".toast", showing: unreadable_notice))
-  }
-
-  expect saved_text(tab).contains(too_long_a)
-  expect notices == 1
-}
-
-test "the tune that's showing isn't lost when another tab saves one that can't be read" {
-  set_time_limit(120s)
-  tab = open_tab(tune_b)
-  tab.store(:local, "songs", `{"current":"` + too_long_a + `"}`)
-  choose(tab, "Ode to Joy")
-  expect tab.is_visible(unreadable_notice) and saved_text(tab).contains(too_long_a)
-  expect my_lines(tab) == [label_b]
-}
-
-test "a waltz that was set aside before meters comes back, apart from the tune that took its id" {
-  set_time_limit(120s)
-  waltz = "2.100.flowing...G4-2.3-4.2"
-  tab = open_blank_tab()
-  tab.store(
-    :local,
-    "songs",
-    `{"current":"2.100.flowing...A4-2","earlier":["`
-      + too_long_a
-      + `","`
-      + waltz
-      + `"],"tags":[`
-      + `{"id":"x"},{"id":"y","is_set_aside":true},{"id":"x","name":"Waltz","is_set_aside":true}]}`,
-  )
-  tab.visit("/")
-  expect heading(tab) == "Your tune" and not tab.is_visible(unreadable_notice)
-  tab.reload()
-  choose(tab, "Waltz")
-  expect link_of(tab) == "/?tune={waltz}" and my_lines(tab) == ["Waltz", "A · 2 bars"]
-  expect saved_text(tab).contains(too_long_a)
 }

@@ -1,11 +1,51 @@
-// Two tabs that save at the same moment. Each is given a browser of its own, so that it can't see
-// what the other writes, and then the writes are put together.
+// Tabs that follow each other's changes, and tabs that save at the same moment.
 import json
-import test_tabs { BrowserTab, open_blank_tab }
-import ./page_helpers { choose, my_lines, rename }
+import test_tabs { BrowserTab, css, open_blank_tab, open_tab, role }
+import ./page_helpers { choose, label_a, label_b, my_lines, open_a_then_b, open_twinkle, rename }
 import ./saved_shelf { SavedShelf }
 
 with test_tabs
+
+test "two tabs build on each other's changes" {
+  set_time_limit(120s)
+  first = open_twinkle()
+  second = open_tab("/")
+  first.click("Pin")
+  second.click("Add a bar")
+  expect first.is_visible("5 bars") and first.count(css(".pinned")) == 3
+  expect first.is_disabled("Undo")
+}
+
+test "a tab follows another to a tune, and its changes go to that tune" {
+  set_time_limit(120s)
+  first = open_a_then_b()
+  second = open_tab("/")
+  choose(second, label_a)
+  first.click("Add a bar")
+  expect my_lines(second) == ["C D E F G A · 5 bars", label_b]
+}
+
+test "a name that's being typed doesn't go to the tune that another tab opens" {
+  set_time_limit(120s)
+  first = open_a_then_b()
+  second = open_tab("/")
+  first.click("Name this tune")
+  first.type("Name", "For B")
+  choose(second, label_a)
+  expect first.count(role(:dialog)) == 0 and my_lines(first) == [label_a, label_b]
+}
+
+test "the open tune can't be deleted, even if another tab opens it while the page asks" {
+  set_time_limit(120s)
+  first = open_a_then_b()
+  second = open_tab("/")
+  choose(first, "Delete {label_a}")
+  choose(second, label_a)
+  first.click("Delete")
+  expect my_lines(first) == [label_a, label_b]
+  first.click("Tunes")
+  expect first.is_visible("Delete {label_b}") and not first.is_visible("Delete {label_a}")
+}
 
 fn link(letter: Str) -> Text { "/?tune=1.100.held...{letter}4-2" }
 
@@ -13,7 +53,8 @@ fn everything_stored(tab: BrowserTab) -> Map<Text, Text?> {
   Map.of(tab.stored_keys(:local), key => (key, tab.stored(:local, key)))
 }
 
-// A and B have lines, and C is open.
+// To save at the same moment, each tab is given a browser of its own, so that it can't see what the
+// other writes, and then the writes are put together. A and B have lines, and C is open.
 fn open_twins() -> (BrowserTab, BrowserTab) {
   (first, second) = (open_blank_tab(browser: "first"), open_blank_tab(browser: "second"))
   for letter in ["A", "B", "C"] { first.visit(link(letter)) }
