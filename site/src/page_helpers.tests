@@ -60,6 +60,11 @@ pub fn rename(tab: BrowserTab, name: Str) {
   tab.press("enter")
 }
 
+pub fn delete_tune(tab: BrowserTab, label: Str) {
+  choose(tab, "Delete {label}")
+  tab.click("Delete")
+}
+
 pub fn heading(tab: BrowserTab) -> Text { read_all(tab, ".toolbar h2") }
 
 pub fn open_empty() -> BrowserTab {
@@ -84,6 +89,11 @@ pub fn click_roll(tab: BrowserTab, step: F64, pitch: Int) {
   tab.pointer_down()
   tab.pointer_up()
 }
+
+pub fn note_count(tab: BrowserTab) -> Int { tab.count(css(".note")) }
+
+// Adds a quarter note after the last one in tune A or B.
+pub fn add_note(tab: BrowserTab) { click_roll(tab, F64(2 * note_count(tab)) + 2.5, 60) }
 
 // Measures what's drawn in a roll of this many steps, as the start, length and pitch of each match.
 pub fn measure(tab: BrowserTab, selector: Str, steps: Int = 32) -> List<(Int, Int, Int)> {

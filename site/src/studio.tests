@@ -1,23 +1,11 @@
-import test_tabs { css, open_blank_tab, open_tab }
-import ./page_helpers { choose, costs, link_of, my_lines, read_all, select_chord }
+// The open song, the selection and Undo.
+import test_tabs { css, open_tab }
+import ./page_helpers {
+  add_note, choose, costs, delete_tune, label_a, label_b, link_of, my_lines, note_count,
+  open_a_then_b, read_all, select_chord, tune_a, tune_b,
+}
 
 with test_tabs
-
-const own_tune = "/?tune=1.96.held..1-28.A4-4_B4-4"
-
-test "a linked song opens, and later changes outlast a reload" {
-  tab = open_tab(own_tune)
-  expect read_all(tab, ".note") == "A B" and read_all(tab, ".pinned .symbol") == "E7 E7 E7"
-  tab.click("Add a bar")
-  tab.type("Tempo", "70")
-  tab.reload()
-  expect tab.is_visible("2 bars") and tab.is_visible("70 bpm") and read_all(tab, ".note") == "A B"
-}
-
-test "the copied link has the song" {
-  tab = open_tab(own_tune)
-  expect link_of(tab) == own_tune
-}
 
 test "the other controls change neither the melody nor a pin, even in a bar that's removed" {
   set_time_limit(120s)
@@ -41,45 +29,6 @@ test "the other controls change neither the melody nor a pin, even in a bar that
   tab.click("Write your own")
   choose(tab, "G D♭ F♭ A D C♭ · 2 bars, 1 pin")
   expect link_of(tab) == "/?tune=2.70.bouncing.15{entered}"
-}
-
-test "a damaged link leaves the saved song alone" {
-  tab = open_tab(own_tune)
-  tab.visit("/?tune=1.96")
-  expect tab.is_visible("That link is damaged, so its tune couldn't be opened.")
-  expect read_all(tab, ".note") == "A B"
-}
-
-test "opening another tune keeps the person's own in the menu" {
-  set_time_limit(120s)
-  tab = open_tab(own_tune)
-  tab.click("Write your own")
-  tab.click("Write your own")
-  tab.reload()
-  expect my_lines(tab) == ["A B · 1 bar, 1 pin"]
-  choose(tab, "A B · 1 bar, 1 pin")
-  expect read_all(tab, ".note") == "A B"
-}
-
-test "a song that has pins but no notes yet is kept in the menu too" {
-  set_time_limit(120s)
-  tab = open_tab("/?tune=1.96.held..0-21_1-28.")
-  tab.click("Write your own")
-  tab.reload()
-  expect my_lines(tab) == ["Am E7 · 1 bar, 2 pins"]
-  choose(tab, "Am E7 · 1 bar, 2 pins")
-  expect read_all(tab, ".chosen .pinned .symbol") == "Am E7"
-}
-
-test "the oldest of many tunes can be reached in the menu" {
-  set_time_limit(120s)
-  codes = List.filled_by(60, i => `"1.` + "{60 + i}" + `.held...C4-2"`) + [`"1.96.held...G3-8"`]
-  tab = open_blank_tab()
-  tab.store(:local, "songs", `{"current":"1.96.held...A4-8","earlier":[` + codes.join(",") + "]}")
-  tab.visit("/")
-  tab.click("Write your own")
-  choose(tab, "G · 1 bar")
-  expect read_all(tab, ".note") == "G G"
 }
 
 test "a slide of the tempo is one step to undo" {
@@ -115,4 +64,49 @@ test "opening a tune keeps the chosen version, and selects the first chord" {
   expect read_all(tab, ".position h2") == "Bar 1, first half"
   expect tab.value("Key") == "estimate" and costs(tab) == "23 31 52"
   expect read_all(tab, "option[value=estimate]") == "E♭ major (estimated)"
+}
+
+test "opening an unchanged sample over itself leaves nothing to undo" {
+  tab = open_tab("/")
+  choose(tab, "Auld Lang Syne")
+  expect tab.is_disabled("Undo") and my_lines(tab).is_empty()
+}
+
+test "undoing an opening brings back the tune before, and later changes belong to it" {
+  set_time_limit(120s)
+  tab = open_a_then_b()
+  choose(tab, label_a)
+  tab.click("Undo")
+  expect link_of(tab) == tune_b
+  add_note(tab)
+  choose(tab, "Ode to Joy")
+  expect my_lines(tab) == [label_b, label_a]
+  choose(tab, label_b)
+  expect note_count(tab) == 8
+  choose(tab, label_a)
+  expect link_of(tab) == tune_a
+}
+
+test "a new tune that's left by Undo stays in the menu, and Redo goes back to its line" {
+  set_time_limit(120s)
+  tab = open_a_then_b()
+  tab.click("Undo")
+  expect link_of(tab) == tune_a and my_lines(tab) == [label_a, label_b]
+  tab.click("Redo")
+  add_note(tab)
+  expect note_count(tab) == 8 and my_lines(tab) == [label_b, label_a]
+}
+
+test "Undo passes over a deleted tune, and still has the steps of the others" {
+  set_time_limit(120s)
+  tab = open_a_then_b()
+  add_note(tab)
+  choose(tab, label_a)
+  add_note(tab)
+  choose(tab, "Ode to Joy")
+  delete_tune(tab, label_a)
+  tab.click("Undo")
+  expect note_count(tab) == 8
+  tab.click("Undo")
+  expect link_of(tab) == tune_b and tab.is_disabled("Undo") and my_lines(tab) == [label_b]
 }

@@ -1,7 +1,9 @@
 // Tabs that follow each other's changes, and tabs that save at the same moment.
 import json
 import test_tabs { BrowserTab, css, open_blank_tab, open_tab, role }
-import ./page_helpers { choose, label_a, label_b, my_lines, open_a_then_b, open_twinkle, rename }
+import ./page_helpers {
+  choose, delete_tune, label_a, label_b, my_lines, open_a_then_b, open_twinkle, rename,
+}
 import ./saved_shelf { SavedShelf }
 
 with test_tabs
@@ -81,8 +83,7 @@ fn perform(tab: BrowserTab, deed: Deed, linked: Str, deleted: Str, edit lines: L
       lines[0] = "Named"
     }
     :delete_line => {
-      choose(tab, "Delete {deleted} · 1 bar")
-      tab.click("Delete")
+      delete_tune(tab, "{deleted} · 1 bar")
       lines.retain(line => not line.starts_with(deleted))
     }
   }

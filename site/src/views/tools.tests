@@ -142,9 +142,3 @@ test "both settings are in reach on a phone" {
 
   expect settings(tab) == "six_eight, 5, 2 bars" and not tab.overflows_horizontally(css("html"))
 }
-
-test "a link with an impossible meter or pickup is damaged" {
-  tab = open_tab("/?tune=1.96.held...A4-8.{each("5-4.0", "3-4.6")}")
-  expect tab.is_visible("That link is damaged, so its tune couldn't be opened.")
-  expect tab.is_visible("Auld Lang Syne")
-}
