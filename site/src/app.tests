@@ -50,26 +50,6 @@ test "the roll marks the notes that are in the chosen version's chords" {
   expect read_all(tab, ".note:not(.belongs)") == "F F C"
 }
 
-test "the download is the chosen version" {
-  tab = open_twinkle()
-  tab.click("Wistful")
-  tab.click("Download as MIDI")
-  file = tab.downloads()[0]
-  expect file.name == "melody-wistful.mid" and file.body.starts_with("MThd")
-
-  // The bass strikes a D, which it never does in the plain version.
-  expect file.body.contains([0x92, 50])
-}
-
-test "the help states each version's prices" {
-  tab = open_tab("/")
-  tab.click("How the chords are chosen")
-  rows = tab.texts(css(".prices tbody tr"))
-  expect rows.size == 28 and rows.has("Dominant of another chord 14 7 0")
-  tab.click("Close")
-  expect tab.count(css(".prices")) == 0
-}
-
 test "the page fits a phone, and a laptop shows eight bars at once" {
   tab = open_tab("/")
   expect not tab.overflows_horizontally(css(".score, .alternatives"))

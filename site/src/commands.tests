@@ -1,7 +1,5 @@
 import test_tabs { css, open_tab, role }
-import ./page_helpers {
-  click_roll, heading, measure, open_empty, open_twinkle, point, read_all, tune_a,
-}
+import ./page_helpers { heading, open_twinkle, read_all, tune_a }
 
 with test_tabs
 
@@ -47,46 +45,6 @@ test "no shortcut of one key fires in an open menu, whether or not an item has t
     expect read_all(tab, ".transport, .workspace") == before
     if tab.count(role(:menu)) == 0 { tab.click("Tunes") }
   }
-}
-
-test "a tune can be entered and changed without a pointer" {
-  tab = open_empty()
-  tab.focus(css(".roll"))
-  for key in ["up", "enter", "up", "enter", "left", "shift+up", "shift+left"] { tab.press(key) }
-  expect measure(tab, ".note") == [(0, 2, 61), (2, 1, 63)]
-  expect tab.has_text(css("#cursor"), "bar 1, eighth 3, on a note")
-}
-
-test "Escape or Undo in the middle of a drag ends it" {
-  tab = open_empty()
-  click_roll(tab, 0.5, 60)
-  tab.click("Pin")
-  point(tab, 0.5, 60)
-  tab.pointer_down()
-  point(tab, 8.5, 64)
-  tab.press(each("escape", "ctrl+z"))
-  tab.pointer_up()
-  expect measure(tab, ".note") == [(0, 2, 60)]
-}
-
-test "the cursor stays on a note as it shrinks" {
-  tab = open_empty()
-  tab.click("Half notes")
-  tab.focus(css(".roll"))
-  for key in ["right", "enter", "left", "left", "left", "shift+left", "shift+left", "shift+left"] {
-    tab.press(key)
-  }
-
-  expect measure(tab, ".note.aimed") == [(1, 1, 60)]
-}
-
-test "a note that's stretched and raised at the loop's end comes back whole with its bar" {
-  tab = open_tab("/?tune=1.96.held...C4-12")
-  tab.focus(css(".roll"))
-  for key in ["shift+right", "shift+up"] { tab.press(key) }
-  expect tab.count(css(".note.aimed")) == 2
-  for _ in 0..3 { tab.click("Add a bar") }
-  expect measure(tab, ".note") == [(0, 4, 61), (4, 4, 61), (8, 4, 61)]
 }
 
 test "a held key pins once" {

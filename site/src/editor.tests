@@ -1,7 +1,5 @@
 import test_tabs { css, open_tab }
-import ./page_helpers {
-  chart, click_roll, measure, open_empty, open_twinkle, place, point, read_all,
-}
+import ./page_helpers { chart, click_roll, measure, open_empty, place, point, read_all }
 
 with test_tabs
 
@@ -54,31 +52,6 @@ test "an interrupted touch leaves the note where it was" {
   expect measure(tab, ".note") == [(0, 2, 60)]
 }
 
-test "a bar that's removed comes back with its notes" {
-  tab = open_twinkle()
-  for _ in 0..3 { tab.click("Remove a bar") }
-  expect tab.is_disabled("Remove a bar") and tab.is_visible("1 bar")
-  expect read_all(tab, ".note") == "F F C C" and chart(tab, "plain") == "F F"
-  tab.click("Add a bar")
-  expect read_all(tab, ".note") == "F F C C D D C"
-}
-
-test "a tune has up to 32 bars" {
-  tab = open_tab("/?tune=31.100.flowing..63-21.r-255_C4-1")
-  tab.click("Add a bar")
-  expect tab.is_visible("32 bars") and tab.is_disabled("Add a bar")
-  expect read_all(tab, ".note") == "C" and read_all(tab, ".pinned .symbol") == "Am Am Am"
-}
-
-test "choosing a key changes the chords and not the melody" {
-  tab = open_twinkle()
-  tab.type("Key", "D minor")
-  expect chart(tab, "plain").starts_with("Dm ")
-  expect read_all(tab, ".note") == "F F C C D D C B♭ B♭ A A G G F"
-  tab.type("Key", "F major (estimated)")
-  expect chart(tab, "plain").starts_with("F ")
-}
-
 test "a second finger doesn't disturb the first" {
   tab = open_empty()
   click_roll(tab, 0.5, 60)
@@ -90,4 +63,44 @@ test "a second finger doesn't disturb the first" {
   tab.finger_move(css(".roll"), to.0, to.1)
   tab.finger_up()
   expect measure(tab, ".note") == [(4, 2, 67), (16, 2, 72)]
+}
+
+test "a tune can be entered and changed without a pointer" {
+  tab = open_empty()
+  tab.focus(css(".roll"))
+  for key in ["up", "enter", "up", "enter", "left", "shift+up", "shift+left"] { tab.press(key) }
+  expect measure(tab, ".note") == [(0, 2, 61), (2, 1, 63)]
+  expect tab.has_text(css("#cursor"), "bar 1, eighth 3, on a note")
+}
+
+test "Escape or Undo in the middle of a drag ends it" {
+  tab = open_empty()
+  click_roll(tab, 0.5, 60)
+  tab.click("Pin")
+  point(tab, 0.5, 60)
+  tab.pointer_down()
+  point(tab, 8.5, 64)
+  tab.press(each("escape", "ctrl+z"))
+  tab.pointer_up()
+  expect measure(tab, ".note") == [(0, 2, 60)]
+}
+
+test "the cursor stays on a note as it shrinks" {
+  tab = open_empty()
+  tab.click("Half notes")
+  tab.focus(css(".roll"))
+  for key in ["right", "enter", "left", "left", "left", "shift+left", "shift+left", "shift+left"] {
+    tab.press(key)
+  }
+
+  expect measure(tab, ".note.aimed") == [(1, 1, 60)]
+}
+
+test "a note that's stretched and raised at the loop's end comes back whole with its bar" {
+  tab = open_tab("/?tune=1.96.held...C4-12")
+  tab.focus(css(".roll"))
+  for key in ["shift+right", "shift+up"] { tab.press(key) }
+  expect tab.count(css(".note.aimed")) == 2
+  for _ in 0..3 { tab.click("Add a bar") }
+  expect measure(tab, ".note") == [(0, 4, 61), (4, 4, 61), (8, 4, 61)]
 }

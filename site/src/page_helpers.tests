@@ -67,6 +67,11 @@ pub fn delete_tune(tab: BrowserTab, label: Str) {
 
 pub fn heading(tab: BrowserTab) -> Text { read_all(tab, ".toolbar h2") }
 
+pub fn shown_key(tab: BrowserTab) -> Text {
+  chosen = tab.value("Key")
+  if chosen == "estimate" { read_all(tab, "option[value=estimate]") } else { chosen }
+}
+
 pub fn open_empty() -> BrowserTab {
   tab = open_tab("/")
   tab.click("Write your own")

@@ -2,7 +2,7 @@
 import test_tabs { css, open_tab }
 import ./page_helpers {
   add_note, choose, costs, delete_tune, label_a, label_b, link_of, my_lines, note_count,
-  open_a_then_b, read_all, select_chord, tune_a, tune_b,
+  open_a_then_b, read_all, select_chord, shown_key, tune_a, tune_b,
 }
 
 with test_tabs
@@ -62,8 +62,7 @@ test "opening a tune keeps the chosen version, and selects the first chord" {
   choose(tab, "Dvořák's Largo")
   expect read_all(tab, ".chosen .title") == "Wistful"
   expect read_all(tab, ".position h2") == "Bar 1, first half"
-  expect tab.value("Key") == "estimate" and costs(tab) == "23 31 52"
-  expect read_all(tab, "option[value=estimate]") == "E♭ major (estimated)"
+  expect shown_key(tab) == "E♭ major (estimated)" and costs(tab) == "23 31 52"
 }
 
 test "opening an unchanged sample over itself leaves nothing to undo" {

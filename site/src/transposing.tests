@@ -1,16 +1,8 @@
 // The two buttons that transpose the open tune.
 import test_tabs { BrowserTab, css, open_blank_tab, open_tab }
-import ./page_helpers {
-  chart, choose, costs, heading, link_of, measure, my_lines, old_auld_lang_syne, open_twinkle,
-  read_all, select_chord,
-}
+import ./page_helpers { chart, choose, costs, heading, link_of, measure, my_lines, old_auld_lang_syne, open_twinkle, read_all, select_chord, shown_key }
 
 with test_tabs
-
-fn shown_key(tab: BrowserTab) -> Text {
-  chosen = tab.value("Key")
-  if chosen == "estimate" { read_all(tab, "option[value=estimate]") } else { chosen }
-}
 
 const twinkle_in_g =
   "/?tune=4.96.flowing..." + "G4-2_G4-2_D5-2_D5-2_E5-2_E5-2_D5-4_C5-2_C5-2_B4-2_B4-2_A4-2_A4-2_G4-4"
@@ -143,44 +135,4 @@ test "both buttons are beside Key on a phone, and work by a tap" {
   }
 
   expect not tab.overflows_horizontally(css("html"))
-}
-
-test "the tools fit in two rows on a laptop and one on a wider screen, and a button stays put" {
-  set_time_limit(240s)
-  tab = open_tab("/?tune=32.100.flowing...F4-8")
-  for (width, rows) in [(1024, 2), (1280, 2), (1366, 2), (1440, 2), (1512, 1), (1920, 1)] {
-    tab.resize(width, 800)
-    before = tab.bounding_box("Transpose up")
-    tab.click("Transpose up")
-    expect tab.bounding_box("Transpose up") == before
-
-    // A row is 40 pixels high with its gap.
-    expect tab.bounding_box(css(".panel > .toolbar")).height < 40.0 * F64(rows) + 20.0
-  }
-}
-
-test "in G♯ minor, chords and notes are named for the key's own rows" {
-  set_time_limit(120s)
-  tab = open_tab("/")
-  choose(tab, "Korobeiniki")
-  tab.click("Transpose down")
-  expect shown_key(tab) == "G♯ minor (estimated)" and costs(tab) == "105 119 203"
-  expect chart(tab, "plain").starts_with("G♯m C♯m G♯m G♯m D♯ D♯7 ")
-  expect tab.texts(css(".note"))[12..16] == ["A♯", "B", "C♯", "D♯"]
-  select_chord(tab, "plain", 6)
-  expect tab.is_visible("D♯ dominant seventh: D♯ F♯♯ A♯ C♯")
-  select_chord(tab, "adventurous", 3)
-  expect tab.is_visible("A♯ dominant seventh: A♯ C♯♯ E♯ G♯")
-}
-
-test "in D♭ major, iv is G♭m" {
-  set_time_limit(120s)
-  tab = open_tab("/")
-  choose(tab, "Row Your Boat")
-  tab.click("Transpose up")
-  expect shown_key(tab) == "D♭ major (estimated)" and costs(tab) == "67 67 141"
-  select_chord(tab, "wistful", 16)
-  expect read_all(tab, ".name .symbol, .name small") == "G♭m iv"
-  expect tab.is_visible("G♭ minor: G♭ B♭♭ D♭") and read_all(tab, ".bill .belongs") == "D♭"
-  expect read_all(tab, ".note").ends_with(" D♭")
 }

@@ -143,3 +143,12 @@ test "a reader of the help can work out each bill, and each version's cost" {
 
   expect read_all(tab, ".chosen .cost") == "cost {total}"
 }
+
+test "the help states each version's prices" {
+  tab = open_tab("/")
+  tab.click("How the chords are chosen")
+  rows = tab.texts(css(".prices tbody tr"))
+  expect rows.size == 28 and rows.has("Dominant of another chord 14 7 0")
+  tab.click("Close")
+  expect tab.count(css(".prices")) == 0
+}

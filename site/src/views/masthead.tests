@@ -1,6 +1,6 @@
 import test_tabs { BrowserTab, open_tab }
 import ../helpers { happy_birthday }
-import ../page_helpers { chart, select_chord }
+import ../page_helpers { chart, open_twinkle, select_chord }
 import ../sound/midi_helpers { MidiFile, read_midi }
 
 with test_tabs
@@ -101,4 +101,15 @@ test "a waltz's file begins with its pickup, and has a bass on the third beat of
   expect file.part("bass").filter(note => note.0 < 14) == [(2, 2, 48), (8, 2, 43), (12, 2, 48)]
   expect file.part("keys").filter(note => 2 <= note.0 < 8)
     == [(4, 1, 55), (4, 1, 60), (4, 1, 64), (6, 1, 55), (6, 1, 60), (6, 1, 64)]
+}
+
+test "the download is the chosen version" {
+  tab = open_twinkle()
+  tab.click("Wistful")
+  tab.click("Download as MIDI")
+  file = tab.downloads()[0]
+  expect file.name == "melody-wistful.mid" and file.body.starts_with("MThd")
+
+  // The bass strikes a D, which it never does in the plain version.
+  expect file.body.contains([0x92, 50])
 }

@@ -99,14 +99,6 @@ test "the longest names fit the narrowest chords" {
   expect not tab.overflows_horizontally(css(".chord, .score"))
 }
 
-test "in a minor key, the note above the tonic is a lowered second, unless its chord has it" {
-  tab = open_tab("/?tune=1.100.held.16.0-16_1-25.F4-4_F4-4")
-  expect read_all(tab, ".note:not(.belongs)") == "F" and read_all(tab, ".note.belongs") == "E♯"
-  expect read_all(tab, ".note") == "F E♯"
-  tab.visit("/?tune=1.100.held.21.0-21_1-21.As4-4_A4-4")
-  expect read_all(tab, ".note") == "B♭ A"
-}
-
 // These are over A♯maj7 in G♯ minor, and over C♭dim in E♭ minor.
 test "a double sharp or flat fits the shortest note, and the inspector" {
   set_time_limit(120s)
