@@ -1,5 +1,7 @@
 import test_tabs { css, open_tab }
-import ./page_helpers { chart, choose, costs, old_auld_lang_syne, open_twinkle, read_all }
+import ./page_helpers {
+  chart, choose, costs, old_auld_lang_syne, open_twinkle, read_all, select_chord, shown_key,
+}
 
 with test_tabs
 
@@ -7,6 +9,23 @@ test "the page opens on a tune that's harmonized three ways" {
   tab = open_tab("/")
   expect tab.is_visible("Auld Lang Syne") and costs(tab) == "78 73 148"
   expect chart(tab, "plain") == "F F F C C F F B♭ B♭ F F C C F B♭ F F"
+}
+
+test "README.md's example gives the chords and the costs that it shows" {
+  set_time_limit(120s)
+  tab = open_tab("/?tune=2.100.flowing...C4-2_D4-2_E4-2_F4-2_G4-2_B4-2_C5-4")
+  styles = ["plain", "wistful", "adventurous"]
+  unpinned: List<Text> = ["C C G C", "Cmaj7 Fmaj7 Em C", "Cmaj7 Fmaj7 Em7 C"]
+  expect shown_key(tab) == "C major (estimated)"
+  expect styles.map(style => chart(tab, style)) == unpinned and costs(tab) == "36 35 69"
+  select_chord(tab, "plain", 1)
+  tab.type("Find a chord", "Am")
+  tab.click("Pin Am")
+  expect styles.map(style => chart(tab, style))
+    == ["Am Fmaj7 G C", "Am Fmaj7 Em Cmaj7", "Am Fmaj7 Em7 Cmaj7"]
+  expect costs(tab) == "88 56 90"
+  tab.click("Unpin")
+  expect styles.map(style => chart(tab, style)) == unpinned
 }
 
 test "a version shows its numerals and its cost" {
