@@ -1,4 +1,5 @@
 @import "stet/look";
+@import "./src/strays/field_lists.css";
 
 @palette { color: #8f86d9 }
 

@@ -8,7 +8,6 @@ import ./player
 import ./scrolling
 import ./sound/speaker { BrowserSpeaker, Speaker }
 import ./strays/closing_clicks { drop_the_rest_of_a_closing_click }
-import ./strays/field_lists { ListShield }
 import ./strays/scrolls { drop_presses_that_stop_a_scroll }
 import ./studio
 import ./views/inspector { Inspector }
@@ -28,8 +27,8 @@ task start {
   links.open_linked_song()
 }
 
-// A press that wasn't meant for what it lands on mustn't edit the tune. ListShield takes a third
-// kind, which no listener could tell from any other.
+// A press that wasn't meant for what it lands on mustn't edit the tune. No listener can tell a
+// third kind from any other press, so strays/field_lists.css takes that one.
 task drop_stray_presses {
   drop_presses_that_stop_a_scroll()
   drop_the_rest_of_a_closing_click()
@@ -42,7 +41,6 @@ view Page() {
     <dialog.ConfirmDialog/>
     <toasts.ToastList/>
     <tooltips.Tooltips/>
-    <ListShield/>
   </main>
 }
 

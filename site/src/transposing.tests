@@ -1,6 +1,9 @@
 // The two buttons that transpose the open tune.
 import test_tabs { BrowserTab, css, open_blank_tab, open_tab }
-import ./page_helpers { chart, choose, costs, heading, link_of, measure, my_lines, old_auld_lang_syne, open_twinkle, read_all, select_chord, shown_key }
+import ./page_helpers {
+  chart, choose, costs, heading, link_of, measure, my_lines, old_auld_lang_syne, open_twinkle,
+  read_all, select_chord, shown_key,
+}
 
 with test_tabs
 
